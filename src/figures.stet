@@ -1,0 +1,79 @@
+// Reads the file of figures, which has a row for each district in each year.
+import text_search
+import ./sheet { Label, Mistake, Row, Sheet, Year }
+
+// A count, such as of people. Unlike a rate or an average, it can be added up.
+pub type Count = Int where it >= 0
+
+// `count` is none if its cell was blank.
+pub data Figure { line: Size, year: Year, district: Label, count: Count? }
+
+// `measure` is the heading of the column that the counts came from.
+pub data Figures { measure: Text, rows: List<Figure> }
+
+const label_headings = ["year", "code", "name"]
+
+// `heading` chooses the column of counts, and is needed only if there are several.
+pub fn parse(text: Str, heading: Str? = none) -> Figures {
+  source = sheet.parse(text)
+  (year_column, code_column) = (source.column("year"), source.column("code"))
+  (name_column, count_column) = (source.column("name"), find_count_column(source, heading))
+
+  var rows = List<Figure>()
+  for row in source.rows {
+    year = sheet.parse_year(row.cells[year_column])
+      else fail row.mistake("\"{row.cells[year_column]}\" isn't a year")
+    district = row.label(code_column, name_column)
+    rows.push(Figure { line: row.line, year, district, count: parse_count(row, count_column) })
+  }
+
+  if rows.is_empty() { fail Mistake { line: 1, message: "there are no figures" } }
+  check_codes_are_unique(rows)
+  check_totals_fit(rows)
+  Figures { measure: source.headings[count_column], rows }
+}
+
+fn find_count_column(source: Sheet, heading: Str?) -> Size {
+  others = source.headings.filter(each => not each.is_empty() and not label_headings.has(each))
+  candidates = others.filter(each => text_search.equals_no_case(each, heading else each))
+  if candidates is [only] { return source.column(only) }
+  message = if others.is_empty() {
+    "there's no column of figures beside year, code and name"
+  } else {
+    "choose the column of figures with --column, from: {others.join(", ")}"
+  }
+
+  fail Mistake { line: 1, message }
+}
+
+// Separators are refused, since 1,234 and 1.234 mean different things in different countries.
+fn parse_count(row: Row, column: Size) -> Count? {
+  cell = row.cells[column]
+  if cell.is_empty() { return none }
+  if cell.parse_digits(10) is some(number) and Count.of(number) is some(count) { return count }
+  fail row.mistake("\"{cell}\" isn't a count: use digits alone, or a blank if it's unknown")
+}
+
+fn check_codes_are_unique(rows: [Figure]) {
+  var lines = Map<(Int, Text), Size>()
+  for row in rows {
+    first_line = lines.get_or_insert((row.year, row.district.code), row.line)
+    if first_line != row.line {
+      message = "code {row.district.code} already has a row for {row.year}, on line {first_line}"
+      fail Mistake { line: row.line, message }
+    }
+  }
+}
+
+// After this, no total of one year's figures can overflow.
+fn check_totals_fit(rows: [Figure]) {
+  var totals = Map<Int, Int>()
+  for row in rows {
+    count = row.count else continue
+    edit total = totals.get_or_insert(row.year, 0)
+    total = total.checked_add(count) else fail Mistake {
+      line: row.line,
+      message: "the total for {row.year} is too large to count",
+    }
+  }
+}

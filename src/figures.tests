@@ -1,0 +1,50 @@
+const headings = "year,code,name,population\n"
+
+fn refusal(text: Str, heading: Str? = none) -> Text {
+  _ = parse(text, heading) catch e { return "{e.line}: {e.message}" }
+  "accepted"
+}
+
+test "a row has a year, a district and a count, which may be blank" {
+  figures = parse("{headings}2010,007,Ashby,120\n2020,007,Ashby,\n")
+  ashby = Label { code: "007", name: "Ashby" }
+  expect figures.measure == "population"
+  expect figures.rows == [
+    Figure { line: 2, year: 2010, district: ashby, count: 120 },
+    Figure { line: 3, year: 2020, district: ashby, count: none },
+  ]
+}
+
+test "a spreadsheet's export is read as it is" {
+  figures = parse("\u{feff}Name; Code ;People;Year;\r\n\"Ash,\n by \";1;5;2010;\r\n;;;;\r\n")
+  expect figures.measure == "people"
+  expect figures.rows.map(row => row.district.title()) == ["Ash, by (1)"]
+}
+
+test "one of several columns of figures has to be chosen" {
+  text = "year,code,name,people,homes\n2010,1,Ashby,5,2\n"
+  expect parse(text, "Homes").rows[0].count == 2
+  expect refusal(text) == "1: choose the column of figures with --column, from: people, homes"
+  expect refusal(text, "year") == refusal(text)
+}
+
+test "only digits make a count" {
+  cell = each("-1", "1.5", "1,234", "n/a", "9223372036854775808")
+  expect refusal("{headings}2010,1,Ashby,\"{cell}\"").starts_with("2: \"{cell}\" isn't a count")
+}
+
+test "a mistake is reported with its line" {
+  expect refusal("") == "1: there's no column headed year"
+  expect refusal(headings) == "1: there are no figures"
+  expect refusal("year,code,name\n") == "1: there's no column of figures beside year, code and name"
+  expect refusal("{headings}20100,1,Ashby,5") == "2: \"20100\" isn't a year"
+  expect refusal("{headings}2010,,Ashby,5") == "2: a district needs both a code and a name"
+  expect refusal("{headings}2010,1,A\x1b,5") == "2: a code or a name has a control character in it"
+  expect refusal("{headings}\n2010,1,\"Ashby,5") == "3: a quote isn't closed"
+  expect refusal("{headings}2010,1,Ashby,5\n2010,1,Brook,6")
+    == "3: code 1 already has a row for 2010, on line 2"
+  expect refusal("{headings}2010,1,Ashby,9223372036854775807\n2010,2,Brook,1")
+    == "3: the total for 2010 is too large to count"
+}
+
+test "any text is read or refused" (text: Text) { _ = refusal(headings + text) }

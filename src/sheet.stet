@@ -1,0 +1,70 @@
+// What the two input files have in common: CSV with a heading row, and cells that hold years, codes
+// and names.
+import csv
+import text_search
+import unicode
+
+pub type Year = Int where 1 <= it <= 9999
+
+// Something that's wrong on a line of an input file.
+pub data Mistake { line: Size, message: Text }
+
+// A district as the files refer to it.
+pub data Label { code: Text, name: Text }
+
+// Two labels with the same key can refer to one district. The name is part of it, since codes are
+// reused.
+pub data LabelKey { code: Text, folded_name: Text }
+
+pub fn Label.key(self) -> LabelKey {
+  LabelKey { code: @code, folded_name: text_search.fold(@name) }
+}
+
+pub fn Label.title(self) -> Text { "{@name} ({@code})" }
+
+pub data Row { line: Size, cells: List<Text> }
+
+// Every row has a cell for each heading.
+pub data Sheet { headings: List<Text>, rows: List<Row> }
+
+pub fn parse(text: Str) -> Sheet {
+  read_rows(text) catch e { fail Mistake { line: e.line, message: "{e.kind.message()}" } }
+}
+
+fn read_rows(text: Str) -> Sheet {
+  var reader = csv.named_reader(text, csv.guess_separator(text)), rows = List<Row>()
+  reader.rename_columns(heading => unicode.lower(tidy(heading)))
+  while reader.next() {
+    cells = reader.row.map(cell => tidy(cell))
+
+    // Spreadsheets write an empty row as a line of separators.
+    if cells.any(cell => not cell.is_empty()) { rows.push(Row { line: reader.line, cells }) }
+  }
+
+  Sheet { headings: reader.names, rows }
+}
+
+// Trims the text, and turns each run of spaces or line breaks in it into one space.
+pub fn tidy(text: Str) -> Text { unicode.words(text).join(" ") }
+
+pub fn Sheet.column(self, heading: Str) -> Size {
+  @headings.find_where(each => each == heading)
+    else fail Mistake { line: 1, message: "there's no column headed {heading}" }
+}
+
+pub fn Row.mistake(self, message: Str) -> Mistake { Mistake { line: @line, message } }
+
+pub fn Row.label(self, code_column: Size, name_column: Size) -> Label {
+  label = Label { code: @cells[code_column], name: @cells[name_column] }
+  if label.code.is_empty() or label.name.is_empty() {
+    fail @mistake("a district needs both a code and a name")
+  }
+
+  if label.title().char_list().any(char => unicode.category(char) is :control) {
+    fail @mistake("a code or a name has a control character in it")
+  }
+
+  label
+}
+
+pub fn parse_year(text: Str) -> Year? { Year.of(try text.parse_digits(10)) }

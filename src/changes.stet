@@ -1,0 +1,46 @@
+// Reads the list of changes. Each row says that ground passed from an old district to a new one, so
+// a merger or a split takes several rows.
+import time { Date }
+import ./sheet { Label, Row, Year }
+
+pub table Kind | verb: Str {
+  merger       | "merged"
+  split        | "split"
+  rename       | "renamed"
+}
+
+// Only the year of `date` is compared with the figures. The rest puts one year's changes in order.
+pub data Change { line: Size, date: Date, kind: Kind, from: Label, to: Label }
+
+pub fn Change.year(self) -> Year { Year(@date.year) }
+
+pub fn parse(text: Str) -> List<Change> {
+  source = sheet.parse(text)
+  (date_column, kind_column) = (source.column("date"), source.column("change"))
+  (old_code, old_name) = (source.column("old_code"), source.column("old_name"))
+  (new_code, new_name) = (source.column("new_code"), source.column("new_name"))
+  source.rows.map(row => Change {
+    line: row.line,
+    date: parse_date(row, date_column),
+    kind: parse_kind(row, kind_column),
+    from: row.label(old_code, old_name),
+    to: row.label(new_code, new_name),
+  })
+}
+
+// A year by itself stands for its first day.
+fn parse_date(row: Row, column: Size) -> Date {
+  cell = row.cells[column]
+  date = if sheet.parse_year(cell) is some(year) { Date.of(year, 1, 1) } else { Date.parse(cell) }
+  if date is some(valid) and Year.of(valid.year) is not none { return valid }
+  fail row.mistake("\"{cell}\" isn't a year, or a date such as 2015-04-01")
+}
+
+fn parse_kind(row: Row, column: Size) -> Kind {
+  match row.cells[column].lower_ascii() {
+    "merger" | "merge" => :merger
+    "split" => :split
+    "rename" | "renaming" => :rename
+    else => fail row.mistake("\"{row.cells[column]}\" isn't merger, split or rename")
+  }
+}

@@ -1,0 +1,33 @@
+const headings = "date,change,old_code,old_name,new_code,new_name\n"
+
+fn refusal(text: Str) -> Text {
+  _ = parse(text) catch e { return "{e.line}: {e.message}" }
+  "accepted"
+}
+
+test "a row has a date, a kind, an old district and a new one" {
+  [change] = parse("{headings}2015-04-01,Merger,1,Ashby,9,Northmoor")[..] else panic("one row")
+  expect change.line == 2 and "{change.date}" == "2015-04-01" and change.year() == 2015
+  expect change.kind is :merger
+  expect change.from.title() == "Ashby (1)" and change.to.title() == "Northmoor (9)"
+}
+
+test "a year stands for its first day" {
+  expect "{parse("{headings}2015,rename,1,Ashby,1,Ashvale")[0].date}" == "2015-01-01"
+}
+
+test "the list may be empty" { expect parse(headings).is_empty() }
+
+test "a date has to be real" {
+  date = each("", "0", "0000-01-01", "2015-02-30", "1/4/2015")
+  expect refusal("{headings}{date},split,1,Ashby,2,Brook")
+    == "2: \"{date}\" isn't a year, or a date such as 2015-04-01"
+}
+
+test "a mistake is reported with its line" {
+  expect refusal("date,change,old_code\n") == "1: there's no column headed old_name"
+  expect refusal("{headings}2015,moved,1,A,2,B") == "2: \"moved\" isn't merger, split or rename"
+  expect refusal("{headings}2015,split,1,A,2,") == "2: a district needs both a code and a name"
+}
+
+test "any text is read or refused" (text: Text) { _ = refusal(headings + text) }

@@ -1,0 +1,74 @@
+// A reform is all the changes of one date, which take effect together. This module checks that they
+// make sense as a whole, and adds the rows that lists usually leave unsaid.
+import ./changes { Change }
+import ./sheet { LabelKey, Mistake }
+
+// How many rows lead out of and into each district, and which pairs of districts have a row.
+type Tally {
+  outgoing: Map<LabelKey, Int> = Map(),
+  incoming: Map<LabelKey, Int> = Map(),
+  pairs: Set<(LabelKey, LabelKey)> = Set(),
+}
+
+fn Tally.of(rows: [Change]) -> Tally {
+  var tally = Tally {}
+  for row in rows {
+    (from, to) = (row.from.key(), row.to.key())
+    tally.outgoing.increment(from)
+    tally.incoming.increment(to)
+    if not tally.pairs.add((from, to)) { fail mistake(row, "this row repeats an earlier one") }
+  }
+
+  tally
+}
+
+fn mistake(row: Change, message: Str) -> Mistake { Mistake { line: row.line, message } }
+
+// Returns the rows, and a row to itself for each district that takes part and lives on. So every
+// old district in the result ends, and every new one begins. `exists` says whether a district is
+// known to be there just before the reform.
+pub fn complete(rows: [Change], exists: fn(LabelKey) -> Bool) -> List<Change> {
+  listed = Tally.of(rows)
+  var completed = copy rows, continued = Set<LabelKey>()
+
+  // If a split names only the part that broke away, the rest lives on.
+  for row in rows {
+    from = row.from.key()
+    if row.kind is :split and listed.outgoing[from] == 1 and from != row.to.key() {
+      continued.add(from)
+      completed.push(Change { ..row, to: row.from })
+    }
+  }
+
+  // A district that takes in ground keeps its own. A merger that names only one old district is
+  // into one that was there already.
+  for row in rows {
+    to = row.to.key()
+    if row.kind is :rename or listed.outgoing.has(to) { continue }
+    was_there = exists(to) or (row.kind is :merger and listed.incoming[to] == 1)
+    if was_there and continued.add(to) {
+      completed.push(Change { ..row, kind: :merger, from: row.to })
+    }
+  }
+
+  tally = Tally.of(completed)
+  for row in completed { check(row, tally) }
+  completed
+}
+
+fn check(row: Change, tally: Tally) {
+  (from, to) = (row.from.key(), row.to.key())
+  is_alone = tally.outgoing[from] == 1 and tally.incoming[to] == 1
+  if row.kind is :rename and not is_alone {
+    fail mistake(row, "a renaming has one old and one new district, but other rows share these")
+  }
+
+  if tally.outgoing.has(to) and not tally.pairs.has((to, to)) {
+    advice = "give the changes full dates to put them in order"
+    fail mistake(row, "{row.to.title()} both gains ground and ends on this date: {advice}")
+  }
+
+  if row.kind is not :rename and is_alone {
+    fail mistake(row, "no other district takes part in this {row.kind.name}")
+  }
+}

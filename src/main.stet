@@ -1,23 +1,28 @@
-// districts FIGURES
+// districts FIGURES CHANGES
 //
-// Loads the figures, and shows them until the user quits.
+// Loads the two files, and shows the districts until the user quits.
 import cli
 import io
 import screen_io { ScreenIo }
 import system
 import terminal
 import extra/term_ui as ui
-import ./figures { Figures }
+import ./changes
+import ./figures
+import ./history { History }
 import ./sheet { Mistake }
 import ./view
 
 // Browses districts through mergers, splits and renamings.
 data Options {
   figures: cli.File,
+  changes: cli.File,
   column: Text?,  // the heading of the figures to use, if there are several
 }
 
-Options is cli.Cli { figures as "FIGURES", column as "--column HEADING" }
+Options is cli.Cli {
+  figures as "FIGURES", changes as "CHANGES", column as "--column HEADING"
+}
 
 // How long the program has to finish after a signal such as SIGTERM.
 const time_to_stop = 5s
@@ -33,15 +38,25 @@ fn mistake_in(file: cli.File, mistake: Mistake) -> Failure {
   Failure { message: system.unquoted_line("{place}: {mistake.message}") }
 }
 
-fn load(options: Options) -> Figures {
-  text = read_file(options.figures)
-  figures.parse(text, options.column) catch e { fail mistake_in(options.figures, e) }
+fn load(options: Options) -> History {
+  (figures_text, changes_text) = (read_file(options.figures), read_file(options.changes))
+  loaded = figures.parse(figures_text, options.column) catch e {
+    fail mistake_in(options.figures, e)
+  }
+
+  listed = changes.parse(changes_text) catch e { fail mistake_in(options.changes, e) }
+  history.build(loaded, listed) catch conflict {
+    fail match conflict {
+      :in_figures(mistake) => mistake_in(options.figures, mistake)
+      :in_changes(mistake) => mistake_in(options.changes, mistake)
+    }
+  }
 }
 
 // Takes over the terminal, runs the view until it ends, and then puts the terminal back.
-fn run_on_screen(loaded: Figures) -> ui.Ending {
+fn run_on_screen(past: History) -> ui.Ending {
   (ending, received) = terminal.full_screen(time_to_stop, screen => with ScreenIo = screen.io() {
-    ui.run_without_undo(view: (edit provider) => with ui.View = edit provider { view.show(loaded) })
+    ui.run_without_undo(view: (edit provider) => with ui.View = edit provider { view.show(past) })
   }) catch e {
     fail Failure { message: "can't use the terminal: {e}" }
   }

@@ -5,13 +5,27 @@ import unix { FakeTerminal }
 
 const ctrl_q = "\x11"
 
+const figures_file = """
+  year,code,name,people
+  2010,1,Ashby,1200
+  2020,1,Ashvale,1500
+
+  """
+
+const changes_file = """
+  date,change,old_code,old_name,new_code,new_name
+  2015,rename,1,Ashby,1,Ashvale
+
+  """
+
 fn disk_with_files() -> FakeDisk {
   var disk = FakeDisk.new()
-  disk.files["figures.csv"] = copy "year,code,name,people\n2010,1,Ashby,1200\n".bytes
+  disk.files["figures.csv"] = copy figures_file.bytes
+  disk.files["changes.csv"] = copy changes_file.bytes
   disk
 }
 
-with Env = FakeEnv { vars: Map(), arguments: ["figures.csv"] },
+with Env = FakeEnv { vars: Map(), arguments: ["figures.csv", "changes.csv"] },
   Fs, Disk = disk_with_files(),
   Log = FakeLog.new(),
   Signals = FakeSignals.new(),
@@ -47,13 +61,19 @@ test "it says so if there's no terminal" {
 
 test "a mistake in a file is reported with the file's name and the line" {
   run_as_written()
-  Fs.files["figures.csv"].extend("2020,1,Ashby,many\n")
+  Fs.files["figures.csv"].extend("2030,1,Ashvale,many\n")
   expect main() == 1
-  expect Log.lines[0].starts_with("districts: figures.csv, line 3: \"many\" isn't a count")
+  expect Log.lines[0].starts_with("districts: figures.csv, line 4: \"many\" isn't a count")
 }
 
 test "a missing file is reported" {
   run_as_written()
   _ = Fs.files.swap_remove("figures.csv")
   expect main() == 1 and Log.lines[0].contains("no such file")
+}
+
+test "a conflict between the files is reported in the one that shows it" {
+  run_as_written()
+  Fs.files["changes.csv"].extend("2016,rename,1,Ashby,1,Brook\n")
+  expect main() == 1 and Log.lines[0].starts_with("districts: changes.csv, line 3: the changes say")
 }

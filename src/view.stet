@@ -1,13 +1,9 @@
 // What the screen shows, and what each key does.
 import extra/term_ui as ui
-import ./figures { Figures }
+import ./history { History }
 
-pub fn show(loaded: Figures) {
-  ui.panel(loaded.measure, () => ui.scroll_list("figures", loaded.rows.size, index => {
-    row = loaded.rows[index]
-    ui.label("{row.year} {row.district.title()} {row.count?.with_commas() else "no figure"}")
-  }))
-
+pub fn show(past: History) {
+  ui.scroll_list("districts", past.districts.size, id => ui.label(past.districts[id].label.title()))
   if ui.is_pressed(:char('q'), mods: :ctrl, help: "quit") { ui.quit() }
   ui.key_help()
 }

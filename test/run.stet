@@ -27,7 +27,9 @@ fn main() {
   }
 
   io.save("figures.csv", "year,code,name,people\n2010,1,Ashby,1200\n")
-  :started(child) = exec.start("{program} figures.csv", options) else panic("it didn't start")
+  io.save("changes.csv", "date,change,old_code,old_name,new_code,new_name\n")
+  :started(child) =
+    exec.start("{program} figures.csv changes.csv", options) else panic("it didn't start")
   terminal = Exec.stream(child, :input) else panic("it has no terminal")
   var screen = tui.Pane.new(80, 24, 0)
   wait_for(terminal, edit screen, "Ashby (1)")

@@ -1,0 +1,68 @@
+import ./samples { history_of }
+
+// Describes each district as "Ashby (1) ..2015 > 2", where 2 is its successor's Id.
+fn outline(built: History) -> List<Text> {
+  built.districts.map(district => {
+    span = "{district.began.map(year => "{year}") else ""}..{district.ended.map(year => "{year}") else ""}"
+    "{district.label.title()} {span}{district.fates.map(link => " > {link.to}").join("")}"
+  })
+}
+
+fn refusal(figure_rows: [Str], change_rows: [Str]) -> Text {
+  _ = history_of(figure_rows, change_rows) catch Conflict(conflict) {
+    return match conflict {
+      :in_figures(mistake) => "figures {mistake.line}: {mistake.message}"
+      :in_changes(mistake) => "changes {mistake.line}: {mistake.message}"
+    }
+  }
+
+  "accepted"
+}
+
+test "a district keeps its figures through the years, however its name is capitalized or accented" {
+  built = history_of(["2020,1,ZURICH,7", "2010,1,Zürich,5"])
+  expect outline(built) == ["Zürich (1) .."] and built.years == [2010, 2020]
+  expect built.districts[0].counts == Map.of_pairs([(Year(2010), Count(5)), (2020, 7)])
+}
+
+test "a change ends its old districts and begins its new ones, before that year's figures" {
+  built = history_of(["2010,1,A,5", "2010,2,B,6", "2015,1,A,12"], ["2015-12-31,merger,2,B,1,A"])
+  expect outline(built) == ["A (1) ..2015 > 2", "B (2) ..2015 > 2", "A (1) 2015.."]
+  expect built.districts.map(district => district.exists_in(2014)) == [true, true, false]
+  expect built.districts.map(district => district.exists_in(2015)) == [false, false, true]
+  expect built.districts[2].counts[2015] == 12 and built.districts[2].origins == built.links
+}
+
+test "changes are applied by date, whatever their order in the file" {
+  built = history_of(["2010,1,A,5"], ["2015-07-01,rename,1,B,1,C", "2015,rename,1,A,1,B"])
+  expect outline(built) == ["A (1) ..2015 > 1", "B (1) 2015..2015 > 2", "C (1) 2015.."]
+}
+
+test "a reused code is another district, even if no change says so" {
+  expect outline(history_of(["2010,1,A,5", "2020,1,Z,6"])) == ["A (1) ..", "Z (1) .."]
+  expect outline(history_of(["2010,1,A,5", "2020,1,Z,6"], ["2015,rename,1,A,2,A"]))
+    == ["A (1) ..2015 > 1", "A (2) 2015..", "Z (1) .."]
+}
+
+test "two districts can swap codes" {
+  built = history_of(["2010,1,A,5", "2010,2,B,6"], ["2015,rename,1,A,2,A", "2015,rename,2,B,1,B"])
+  expect outline(built) == ["A (1) ..2015 > 2", "B (2) ..2015 > 3", "A (2) 2015..", "B (1) 2015.."]
+}
+
+test "a district can't be counted or changed after it has ended" {
+  split = ["2015,split,1,A,2,B", "2015,split,1,A,3,C"]
+  expect refusal(["2010,1,A,5", "2020,1,A,2"], split)
+    .starts_with("figures 3: the changes say that A (1) ended in 2015")
+  expect refusal(["2010,1,A,5"], split + ["2016,rename,1,A,1,D"])
+    .starts_with("changes 4: the changes say that A (1) ended in 2015")
+}
+
+test "a new district can't take a code that's in use" {
+  rows = ["2010,1,A,5", "2010,2,B,6", "2010,3,C,7"]
+  taken = "code 1 still belongs to A (1): list what became of that district"
+  expect refusal(rows, ["2015,merger,2,B,1,Z", "2015,merger,3,C,1,Z"]) == "changes 2: {taken}"
+  expect refusal(rows, ["2015,merger,2,B,1,Z"]) == "changes 2: {taken}"
+  expect refusal(rows, ["2015,rename,2,B,1,A"]) == "changes 2: {taken}"
+  expect refusal(rows, ["2015,split,2,B,4,Y", "2015,split,2,B,4,Z"])
+    .starts_with("changes 3: code 4 still belongs to Y (4)")
+}

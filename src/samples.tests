@@ -1,0 +1,11 @@
+// Histories for the tests, which are built from rows of the two files.
+import ./changes
+import ./figures
+import ./history { History }
+
+pub fn history_of(figure_rows: [Str], change_rows: [Str] = []) -> History {
+  history.build(
+    figures.parse("year,code,name,people\n{figure_rows.join("\n")}"),
+    changes.parse("date,change,old_code,old_name,new_code,new_name\n{change_rows.join("\n")}"),
+  )
+}

@@ -33,6 +33,7 @@ pub fn District.exists_in(self, year: Year) -> Bool {
 
 // `years` are those that have figures. They and the links are in order of time.
 pub data History { measure: Text, years: List<Year>, districts: List<District>, links: List<Link> }
+  where every link in links { link.from < districts.size and link.to < districts.size }
 
 // The files disagree, and this says which one's line shows it.
 pub type Conflict = in_figures(Mistake) | in_changes(Mistake)

@@ -1,0 +1,145 @@
+// Groups districts into the smallest areas that cover the same ground in two years.
+//
+// The list of changes doesn't say how much ground passed from one district to another, so any link
+// between the two years ties its ends together, and nothing else does.
+import graph
+import ./history { District, History, Id, Link }
+import ./sheet { Year }
+
+pub data Period { earlier: Year, later: Year } where earlier < later
+
+// The earlier year's changes came before its figures, so they're left out.
+pub fn Period.includes(self, link: Link) -> Bool { @earlier < link.year <= @later }
+
+pub spec fn is_there(district: District, year: Year) -> Bool {
+  has_begun = not (district.began is some(first) and year < first)
+  has_ended = district.ended is some(last) and year >= last
+  has_begun and not has_ended
+}
+
+// Whether no ground passed into or out of these districts between the two years' figures.
+pub spec fn keeps_its_ground(members: [Id], links: [Link], period: Period) -> Bool {
+  every link in links {
+    if link.year > period.earlier and link.year <= period.later {
+      members.has(link.from) == members.has(link.to)
+    }
+  }
+}
+
+// Returns the members of each area, which include the districts that came and went between the
+// two years.
+pub fn group(past: History, period: Period) -> List<List<Id>> {
+  // Every district in either year is in exactly one area, and is listed there once.
+  claim every id in 0..past.districts.size {
+    if is_there(past.districts[id], period.earlier) or is_there(past.districts[id], period.later) {
+      result.count(area => area.has(id)) == 1
+    }
+  }
+
+  claim every area in result {
+    every id in area { id < past.districts.size and area.count_of(id) == 1 }
+  }
+
+  // Each area covers the same ground in both years.
+  claim every area in result { keeps_its_ground(area, past.links, period) }
+
+  // No area could be smaller, since any set of districts that keeps its ground has all or none of
+  // it.
+  claim every other: List<Id> {
+    if keeps_its_ground(other, past.links, period) {
+      every area in result {
+        every a in area {
+          every b in area { other.has(a) == other.has(b) }
+        }
+      }
+    }
+  }
+
+  leaders = find_leaders(past, period)
+  teams = followers(leaders)
+  var found = List<List<Id>>()
+  for leader, members in teams {
+    invariant every area in found {
+      area.size > 0
+        and area[0] < leaders.size
+        and leaders[area[0]] < leader
+        and area == teams[leaders[area[0]]]
+    }
+
+    invariant every id in 0..past.districts.size {
+      if is_there(past.districts[id], period.earlier)
+          or is_there(past.districts[id], period.later) {
+        found.count(area => area.has(id)) == if leaders[id] < leader { 1 } else { 0 }
+      }
+    }
+
+    if members.any(id => period.has_at_either_end(past.districts[id])) { found.push(members) }
+  }
+
+  found
+}
+
+fn Period.has_at_either_end(self, district: District) -> Bool {
+  claim result == (is_there(district, @earlier) or is_there(district, @later))
+
+  district.exists_in(@earlier) or district.exists_in(@later)
+}
+
+// Returns, for each district, the ones that it's the leader of.
+fn followers(leaders: [Id]) -> List<List<Id>> {
+  claim result.size == leaders.size
+  claim every id, leader in leaders { leader < result.size and result[leader].has(id) }
+  claim every leader, team in result {
+    every id in team {
+      id < leaders.size and leaders[id] == leader and team.count_of(id) == 1
+    }
+  }
+
+  var teams = List.filled(leaders.size, List<Id>())
+  for next, its_leader in leaders {
+    invariant teams.size == leaders.size
+    invariant every id in 0..next { leaders[id] < teams.size and teams[leaders[id]].has(id) }
+    invariant every leader, team in teams {
+      every id in team {
+        id < next and leaders[id] == leader and team.count_of(id) == 1
+      }
+    }
+
+    teams[its_leader].push(next)
+  }
+
+  teams
+}
+
+// Returns, for each district, the one that stands for its area.
+fn find_leaders(past: History, period: Period) -> List<Id> {
+  claim result.size == past.districts.size
+  claim every link in past.links {
+    if period.includes(link) { result[link.from] == result[link.to] }
+  }
+
+  claim every other: List<Id> {
+    if keeps_its_ground(other, past.links, period) {
+      every id in 0..result.size { other.has(id) == other.has(result[id]) }
+    }
+  }
+
+  var sets = graph.UnionFind.new()
+  for done, link in past.links {
+    invariant every earlier in past.links[..done] {
+      if period.includes(earlier) {
+        sets.smallest_in_set(earlier.from) == sets.smallest_in_set(earlier.to)
+      }
+    }
+
+    invariant every other: List<Id> {
+      if keeps_its_ground(other, past.links, period) {
+        every id in 0..past.districts.size { other.has(id) == other.has(sets.smallest_in_set(id)) }
+      }
+    }
+
+    if period.includes(link) { _ = sets.union(link.from, link.to) }
+  }
+
+  sets.labels(past.districts.size)
+}

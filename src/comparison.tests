@@ -1,0 +1,43 @@
+import ./samples { history_of }
+
+const decade = Period { earlier: 2010, later: 2020 }
+
+fn summary(compared: [Area]) -> List<(Text, Count?, Count?)> {
+  compared.map(area => (area.name, area.before.total, area.after.total))
+}
+
+test "an area's totals are the sums of its districts' figures" {
+  past = history_of(
+    ["2010,1,A,10", "2010,2,B,20", "2010,3,C,7", "2020,4,M,33", "2020,6,T,1", "2020,5,S,4"],
+    ["2015,merger,1,A,4,M", "2015,merger,2,B,4,M", "2015,split,3,C,6,T", "2015,split,3,C,5,S"],
+  )
+  expect summary(compare(past, decade)) == [("M", 30, 33), ("S + T", 7, 5)]
+  expect overall(compare(past, decade)) == Totals { before: 37, after: 38 }
+}
+
+test "one missing figure leaves an area without a total, and out of the overall totals" {
+  rows = ["2010,1,A,10", "2010,3,C,7", "2020,4,M,33", "2020,3,C,8", each("2010,2,B,", "")]
+  compared = compare(history_of(rows, ["2015,merger,1,A,4,M", "2015,merger,2,B,4,M"]), decade)
+  expect summary(compared) == [("M", none, 33), ("C", 7, 8)]
+  expect overall(compared) == Totals { before: 7, after: 8 }
+}
+
+test "two districts that only share a code aren't compared" {
+  compared = compare(history_of(["2010,1,A,10", "2020,1,Z,99"]), decade)
+  expect summary(compared) == [("A", 10, none), ("Z", none, 99)]
+}
+
+test "ground from a district that has no figure spoils the comparison, even under a known code" {
+  past = history_of(
+    ["2010,1,A,10", "2010,2,B,20", "2020,2,B,35", "2020,3,C,50"],
+    ["2012,merger,1,A,2,B", "2015,rename,1,Z,3,C"],
+  )
+  expect summary(compare(past, decade)) == [("B", 30, 35), ("C", none, 50)]
+}
+
+test "a percentage is rounded away from zero, and there's none from zero" {
+  expect Totals { before: 2000, after: 2003 }.per_mille() == 2
+  expect Totals { before: 2000, after: 1995 }.per_mille() == -3
+  expect Totals { before: 0, after: 5 }.per_mille() is none
+  expect Totals { before: 1, after: Int.max_value() }.per_mille() == 9223372036854775806000
+}

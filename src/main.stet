@@ -7,6 +7,7 @@ import screen_io { ScreenIo }
 import system
 import terminal
 import extra/term_ui as ui
+import ./app { App, Atlas }
 import ./changes
 import ./figures
 import ./history { History }
@@ -54,9 +55,11 @@ fn load(options: Options) -> History {
 }
 
 // Takes over the terminal, runs the view until it ends, and then puts the terminal back.
-fn run_on_screen(past: History) -> ui.Ending {
+fn run_on_screen(edit state: App, atlas: Atlas) -> ui.Ending {
   (ending, received) = terminal.full_screen(time_to_stop, screen => with ScreenIo = screen.io() {
-    ui.run_without_undo(view: (edit provider) => with ui.View = edit provider { view.show(past) })
+    ui.run(edit state, (edit draft, edit provider) => with ui.View = edit provider {
+      view.show(edit draft, atlas)
+    })
   }) catch e {
     fail Failure { message: "can't use the terminal: {e}" }
   }
@@ -67,7 +70,9 @@ fn run_on_screen(past: History) -> ui.Ending {
 }
 
 fn run(options: Options) -> u8 {
-  match run_on_screen(load(options)) {
+  atlas = Atlas.of(load(options))
+  var state = App.new(atlas)
+  match run_on_screen(edit state, atlas) {
     :quit => 0
     :interrupted => 130  // as a shell reports Ctrl-C
   }

@@ -9,3 +9,11 @@ pub fn history_of(figure_rows: [Str], change_rows: [Str] = []) -> History {
     changes.parse("date,change,old_code,old_name,new_code,new_name\n{change_rows.join("\n")}"),
   )
 }
+
+// The county that README.md shows.
+pub fn example() -> History {
+  history.build(figures.parse(example_figures), changes.parse(example_changes))
+}
+
+const example_figures: Str = embed "../example/figures.csv"
+const example_changes: Str = embed "../example/changes.csv"

@@ -32,7 +32,7 @@ fn main() {
     exec.start("{program} figures.csv changes.csv", options) else panic("it didn't start")
   terminal = Exec.stream(child, :input) else panic("it has no terminal")
   var screen = tui.Pane.new(80, 24, 0)
-  wait_for(terminal, edit screen, "Ashby (1)")
+  wait_for(terminal, edit screen, "Ashby")
   terminal.add("\x11".bytes)
 
   // Read to the end, since it can't end while the terminal's buffer is full.

@@ -1,7 +1,7 @@
 // Histories for the tests, which are built from rows of the two files.
 import ./changes
 import ./figures
-import ./history { History }
+import ./history { History, Id }
 
 pub fn history_of(figure_rows: [Str], change_rows: [Str] = []) -> History {
   history.build(
@@ -17,3 +17,8 @@ pub fn example() -> History {
 
 const example_figures: Str = embed "../example/figures.csv"
 const example_changes: Str = embed "../example/changes.csv"
+
+// Returns the first district to have had this name.
+pub fn id_of(past: History, name: Str) -> Id {
+  past.districts.find_where(district => district.label.name == name) else panic("there's no {name}")
+}

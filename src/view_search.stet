@@ -1,0 +1,49 @@
+// The screen on which a name is typed.
+part of view
+
+const match_columns = [
+  ui.TableColumn { title: "District", width: :fill },
+  ui.TableColumn { title: "Code", width: :at_most(16) },
+  ui.TableColumn { title: "Years", width: :fixed(12) },
+]
+
+fn search_screen(edit state: App, atlas: Atlas) {
+  ui.panel("Find a district", height: :fill, padding: (1, 0), () => {
+    var query = copy state.search.query
+    is_entered =
+      ui.text_input("query", edit query, placeholder: "Type any name, old or new, or a code")
+    if not query.is_empty() and ui.is_pressed(:escape) { query.clear() }
+    if query != state.search.query { state.search = Search.of(atlas, query) }
+    ui.separator()
+    match_list(edit state.search, atlas)
+    if is_entered and state.search.choice() is some(id) { state.open_tree(atlas.past, id) }
+  })
+
+  if not state.search.query.is_empty() and state.search.choice() is some(id) {
+    tree_preview(atlas.past, id)
+  }
+
+  help([("↑↓", "choose"), ("Enter", "family tree"), ("Esc", "clear"), ("Ctrl-Q", "quit")])
+}
+
+fn match_list(edit search: Search, atlas: Atlas) {
+  if search.matches.is_empty() {
+    return ui.label("No district has had that name.", style: muted)
+  }
+
+  search.selected = ui.table_list(
+    "matches",
+    match_columns,
+    search.matches.size,
+    search.selected,
+    takes_focus: false,
+    (row, column) => {
+      district = atlas.past.districts[search.matches[row]]
+      match column {
+        0 => ui.label(district.label.name)
+        1 => ui.label(district.label.code)
+        else => ui.label(wording.lifespan(district))
+      }
+    },
+  )
+}

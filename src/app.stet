@@ -1,7 +1,11 @@
 // The state of the interface, and what the user can do to it. It knows nothing about drawing.
+import ./areas { Period }
+import ./comparison { Area }
 import ./family { Direction, Tree }
 import ./history { History, Id }
+import ./report { Order, Report }
 import ./search { Index }
+import ./sheet { Year }
 
 // What was loaded. It never changes, so it's kept out of App, which is copied for each key.
 pub data Atlas { past: History, index: Index }
@@ -42,13 +46,72 @@ pub fn Browser.step_back(edit self, past: History) {
   if @trail.pop() is some(id) { self = Browser.of(past, id, @trail) }
 }
 
-// The search is shown unless a family tree is open.
-pub data App { search: Search, browser: Browser? = none }
+// Two years that are being compared.
+pub data Comparer { report: Frozen<Report>, selected: Size = 0 }
+
+pub fn Comparer.of(past: History, period: Period, order: Order) -> Comparer {
+  Comparer { report: Frozen.of(Report.of(past, period, order)) }
+}
+
+pub fn Comparer.area(self) -> read Area { @report.areas[@selected] }
+
+pub fn Comparer.sort_next_way(edit self, past: History) {
+  self = Comparer.of(past, @report.period, @report.order.next)
+}
+
+// The dialog for choosing two years. `selected` is a position in the history's years.
+pub data YearPicker { selected: Size = 0, first: Year? = none }
+
+// While the user is browsing, the search is shown unless a family tree is open.
+pub data App {
+  search: Search,
+  browser: Browser? = none,
+  comparer: Comparer? = none,
+  is_comparing: Bool = false,
+  picker: YearPicker? = none,
+}
 
 pub fn App.new(atlas: Atlas) -> App { App { search: Search.of(atlas, "") } }
 
-pub fn App.open_tree(edit self, past: History, subject: Id) { @browser = Browser.of(past, subject) }
+pub fn App.open_tree(edit self, past: History, subject: Id) {
+  (@browser, @is_comparing) = (Browser.of(past, subject), false)
+}
 
 pub fn App.start_search(edit self, atlas: Atlas) {
-  (@search, @browser) = (Search.of(atlas, ""), none)
+  (@search, @browser, @is_comparing) = (Search.of(atlas, ""), none, false)
+}
+
+// Shows the comparison, at the area of the district whose tree is open. If no years have been
+// chosen yet, it asks for them.
+pub fn App.show_comparison(edit self) {
+  edit comparer = @comparer else {
+    @picker = YearPicker {}
+    return
+  }
+
+  @is_comparing = true
+  browser = @browser else return
+  if comparer.report.areas.find_where(area => area.members.has(browser.choice())) is some(row) {
+    comparer.selected = row
+  }
+}
+
+// Takes the selected year as the first or the second. Choosing the first again takes it back.
+pub fn App.pick_year(edit self, past: History) {
+  edit picker = @picker else return
+  year = past.years[picker.selected]
+  first = picker.first else {
+    picker.first = year
+    picker.selected = (picker.selected + 1) % past.years.size
+    return
+  }
+
+  period = Period.between(first, year) else {
+    picker.first = none
+    return
+  }
+
+  @comparer = Comparer.of(past, period, @comparer?.report.order else :name)
+  @picker = none
+  @show_comparison()
 }

@@ -8,6 +8,11 @@ import ./sheet { Year }
 
 pub data Period { earlier: Year, later: Year } where earlier < later
 
+// Returns none if the years are the same.
+pub fn Period.between(one: Year, other: Year) -> Period? {
+  if one == other { none } else { Period { earlier: min(one, other), later: max(one, other) } }
+}
+
 // The earlier year's changes came before its figures, so they're left out.
 pub fn Period.includes(self, link: Link) -> Bool { @earlier < link.year <= @later }
 

@@ -2,13 +2,16 @@
 //
 // This runs again after every key, so the state is changed only inside a handler, such as
 // `if ui.is_pressed(…)`.
-part view_search, view_tree
+part view_comparison, view_search, view_tree
 
 import extra/term_ui as ui
 import extra/tui { Run, Style }
-import ./app { App, Atlas, Browser, Search }
+import ./app { App, Atlas, Comparer, Search, YearPicker }
+import ./comparison { Area, Side, Totals }
 import ./family
 import ./history { History, Id }
+import ./report { Report }
+import ./sheet { Year }
 import ./wording
 
 const muted = Style { dim: true }
@@ -17,13 +20,20 @@ const warning = Style { color: :yellow }
 
 pub fn show(edit state: App, atlas: Atlas) {
   ui.label(" Districts Through the Years", style: strong)
-  if state.browser is none {
-    search_screen(edit state, atlas)
-  } else {
+  if state.is_comparing {
+    comparison_screen(edit state, atlas)
+  } else if state.browser is not none {
     tree_screen(edit state, atlas)
+  } else {
+    search_screen(edit state, atlas)
+  }
+
+  if ui.is_pressed(:tab) {
+    if state.is_comparing { state.is_comparing = false } else { state.show_comparison() }
   }
 
   if ui.is_pressed(:char('q'), mods: :ctrl) { ui.quit() }
+  year_dialog(edit state, atlas.past)
 }
 
 // The last row, which lists each key and what it does.

@@ -1,5 +1,5 @@
 // A Session runs the view with no terminal.
-import ./samples { example }
+import ./samples { example, history_of }
 
 const up = "\x1b[A"
 const right = "\x1b[C"
@@ -84,4 +84,45 @@ test "a reused code is pointed out" {
 test "Esc goes back to the search, and / starts a new one" {
   expect selection_after(["moor", down, "\r", escape]) == "Northmoor 110 2004 to 2018"
   expect tree_after(["moor\r", "/ivy\r"]) == "Ivy Cross"
+}
+
+// These keys compare 2010 with 2020.
+const compare = "\t{down}\r\r"
+
+test "picking two years shows each area's totals" {
+  screen = screen_after([compare])
+  expect screen.contains("population, 2010 to 2020: 6 areas by name")
+  expect screen.contains("Carrow Vale + East Carrow 58,600 66,050 +7,450 +12.7")
+  expect screen.contains("Kingsmead 15,100 14,200 -900 -6.0")
+  expect screen.contains("Total: 110,000 → 119,050 (+9,050, +8.2%)")
+  expect screen.contains("2010: Carrow (103) 51,200 + Elmstead (105) 7,400")
+}
+
+test "an area that lacks a figure has no change, and there's a warning" {
+  expect selection_after([compare, down.repeat(5)]) == "Ivy Cross no figure 2,050"
+  expect screen_after([compare]).contains("1 area lacks a figure, and isn't compared.")
+  expect not screen_after(["\t\r{down}\r"]).contains("lacks a figure")
+}
+
+test "the years can be picked in either order, and changed" {
+  expect screen_after(["\t", down, down, "\r\r"]).contains("2000 to 2020")
+  expect screen_after([compare, "y\r\r"]).contains("2000 to 2010: 8 areas")
+  expect screen_after([compare, "y\r", escape]).contains("2010 to 2020")
+  expect screen_after(["\t\r", up, "\r"]).contains("Pick the first year")
+}
+
+test "one year isn't enough to compare" {
+  var tester = Tester.new(history_of(["2010,1,A,5"]))
+  expect tester.press(["\t\r\r"]).text().contains("That takes figures for two years")
+  expect not tester.press([escape]).text().contains("Compare two years")
+}
+
+test "s changes the order" {
+  expect selection_after([compare, "s"]).starts_with("Hartwell + Newhaven")
+  expect selection_after([compare, "ss"]).starts_with("Carrow Vale + East Carrow")
+}
+
+test "Tab goes from a district's tree to its area, and back" {
+  expect selection_after(["fenwick\r", compare]).starts_with("Dunmere 13,900 12,650")
+  expect tree_after(["fenwick\r", compare, "\t"]) == "Fenwick"
 }

@@ -23,7 +23,13 @@ fn search_screen(edit state: App, atlas: Atlas) {
     tree_preview(atlas.past, id)
   }
 
-  help([("↑↓", "choose"), ("Enter", "family tree"), ("Esc", "clear"), ("Ctrl-Q", "quit")])
+  help([
+    ("↑↓", "choose"),
+    ("Enter", "family tree"),
+    ("Esc", "clear"),
+    ("Tab", "compare years"),
+    ("Ctrl-Q", "quit"),
+  ])
 }
 
 fn match_list(edit search: Search, atlas: Atlas) {

@@ -17,11 +17,12 @@ fn tree_screen(edit state: App, atlas: Atlas) {
 
   district_details(past, browser.choice())
   help([
-    ("←", "predecessor"),
-    ("→", "successor"),
-    ("↑↓ Enter", "step to"),
+    ("←", "older"),
+    ("→", "newer"),
+    ("Enter", "step to"),
     ("Bksp", "back"),
     ("/", "find"),
+    ("Tab", "compare"),
     ("q", "quit"),
   ])
 

@@ -1,4 +1,5 @@
 // How districts and numbers are put into words.
+import ./comparison { Totals }
 import ./figures { Count }
 import ./history { District }
 
@@ -12,3 +13,24 @@ pub fn lifespan(district: District) -> Text {
 }
 
 pub fn count(figure: Count?) -> Text { figure?.with_commas() else "no figure" }
+
+fn sign(change: Int) -> Str {
+  if change > 0 { "+" } else if change < 0 { "-" } else { "" }
+}
+
+pub fn change(totals: Totals) -> Text {
+  "{sign(totals.change())}{totals.change().abs().with_commas()}"
+}
+
+// Returns none if there was nothing to begin with.
+pub fn percent(totals: Totals) -> Text? {
+  tenths = (try totals.per_mille()).abs()
+  "{sign(totals.change())}{tenths / 10}.{tenths % 10}"
+}
+
+// A missing figure may be the only sign of a missing change, which could affect other areas too.
+pub fn gap_warning(area_count: Size) -> Text {
+  subject =
+    area_count.with_noun("area lacks a figure, and isn't", "areas lack a figure, and aren't")
+  "{subject} compared. If that's because a change isn't listed, other areas may be wrong too."
+}

@@ -1,0 +1,132 @@
+// The dialog for choosing two years, and the screen that compares them.
+part of view
+
+fn year_dialog(edit state: App, past: History) {
+  if state.picker is none { return }
+  ui.dialog("years", "Compare two years", width: :fixed(44), () => {
+    if past.years is [only] {
+      ui.text("That takes figures for two years, and only {only} has any.")
+      help([("Esc", "cancel")])
+    } else {
+      if edit state.picker is some(picker) { year_list(edit picker, past.years) }
+      help([("↑↓", "choose"), ("Enter", "pick"), ("Esc", "cancel")])
+      if ui.is_pressed(:enter) { state.pick_year(past) }
+    }
+
+    if ui.is_pressed(:escape) { state.picker = none }
+    if ui.is_pressed(:char('q'), mods: :ctrl) { ui.quit() }
+  })
+}
+
+fn year_list(edit picker: YearPicker, years: [Year]) {
+  ui.label(
+    if picker.first is some(first) { "Compare {first} with:" } else { "Pick the first year:" }
+  )
+  height: ui.Length = :fixed(min(years.size, 12))
+  picker.selected = ui.list("year", years.size, picker.selected, height: height, index => {
+    ui.label(" {if picker.first == years[index] { "✓" } else { " " }} {years[index]}")
+  })
+}
+
+fn comparison_screen(edit state: App, atlas: Atlas) {
+  edit comparer = state.comparer else return
+  past = atlas.past
+  area_table(edit comparer, past)
+  area_summary(past, comparer.report, comparer.area())
+  help([("y", "years"), ("s", "sort"), ("/", "find"), ("Tab", "browse"), ("q", "quit")])
+
+  if ui.is_pressed(:char('s')) { comparer.sort_next_way(past) }
+  if ui.is_pressed(:char('y')) { state.picker = YearPicker {} }
+  if ui.is_pressed(:escape) { state.is_comparing = false }
+  common_keys(edit state, atlas)
+}
+
+// A number is never cut short to fit, so the columns are as wide as their cells.
+fn number_column(title: Str) -> ui.TableColumn {
+  ui.TableColumn { title, width: :fit, align: :right }
+}
+
+fn area_table(edit comparer: Comparer, past: History) {
+  report = comparer.report
+  (earlier, later) = ("{report.period.earlier}", "{report.period.later}")
+  columns = [
+    ui.TableColumn { title: "Area" },
+    number_column(earlier),
+    number_column(later),
+    number_column("Change"),
+    number_column("%"),
+  ]
+
+  area_count = report.areas.size.with_noun("area", "areas")
+  title = "{past.measure}, {earlier} to {later}: {area_count} by {report.order.title}"
+  ui.panel(title, padding: (1, 0), () => {
+    comparer.selected = ui.table_list(
+      "areas",
+      columns,
+      report.areas.size,
+      comparer.selected,
+      (row, column) => { area_cell(report.areas[row], column) },
+    )
+    ui.separator()
+    overall_totals(report)
+  })
+}
+
+fn area_cell(area: Area, column: Size) {
+  totals = area.totals()
+  text = match column {
+    0 => copy area.name
+    1 => wording.count(area.before.total)
+    2 => wording.count(area.after.total)
+    3 => totals.map(known => wording.change(known)) else ""
+    else => if totals is some(known) { wording.percent(known) else "n/a" } else { "" }
+  }
+
+  style = if totals is none {
+    warning
+  } else if column >= 3 {
+    trend_style(totals)
+  } else {
+    Style {}
+  }
+
+  ui.label(text, style: style, align: if column == 0 { :left } else { :right })
+}
+
+fn trend_style(totals: Totals?) -> Style {
+  match totals?.change().sign() {
+    some(1) => Style { color: :green }
+    some(-1) => Style { color: :red }
+    else => Style {}
+  }
+}
+
+fn overall_totals(report: Report) {
+  overall = report.overall
+  if report.incomplete_count < report.areas.size {
+    percent = wording.percent(overall).map(number => ", {number}%") else ""
+    counts = "{overall.before.with_commas()} → {overall.after.with_commas()}"
+    ui.text("Total: {counts} ({wording.change(overall)}{percent})", style: strong)
+  }
+
+  if report.incomplete_count > 0 {
+    ui.text(wording.gap_warning(report.incomplete_count), style: warning)
+  }
+}
+
+// The summary's height is fixed, so that the table doesn't jump as the selection moves.
+fn area_summary(past: History, report: Report, area: Area) {
+  ui.panel(area.name, height: :fixed(6), padding: (1, 0), () => {
+    ui.text(side_summary(past, area.before, report.period.earlier))
+    ui.text(side_summary(past, area.after, report.period.later))
+  })
+}
+
+fn side_summary(past: History, side: Side, year: Year) -> Text {
+  parts = side.districts.map(id => {
+    district = past.districts[id]
+    "{district.label.title()} {wording.count(district.counts.get(year))}"
+  })
+
+  "{year}: {parts.join(" + ")}"
+}

@@ -46,8 +46,9 @@ pub fn Browser.step_back(edit self, past: History) {
   if @trail.pop() is some(id) { self = Browser.of(past, id, @trail) }
 }
 
-// Two years that are being compared.
-pub data Comparer { report: Frozen<Report>, selected: Size = 0 }
+// Two years that are being compared. While the selected area is open, `member` is the position of
+// the selected district in it.
+pub data Comparer { report: Frozen<Report>, selected: Size = 0, member: Size? = none }
 
 pub fn Comparer.of(past: History, period: Period, order: Order) -> Comparer {
   Comparer { report: Frozen.of(Report.of(past, period, order)) }
@@ -91,9 +92,8 @@ pub fn App.show_comparison(edit self) {
 
   @is_comparing = true
   browser = @browser else return
-  if comparer.report.areas.find_where(area => area.members.has(browser.choice())) is some(row) {
-    comparer.selected = row
-  }
+  row = comparer.report.areas.find_where(area => area.members.has(browser.choice())) else return
+  if row != comparer.selected { (comparer.selected, comparer.member) = (row, none) }
 }
 
 // Takes the selected year as the first or the second. Choosing the first again takes it back.

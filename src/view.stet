@@ -2,14 +2,14 @@
 //
 // This runs again after every key, so the state is changed only inside a handler, such as
 // `if ui.is_pressed(…)`.
-part view_comparison, view_search, view_tree
+part view_area, view_comparison, view_search, view_tree
 
 import extra/term_ui as ui
 import extra/tui { Run, Style }
 import ./app { App, Atlas, Comparer, Search, YearPicker }
 import ./comparison { Area, Side, Totals }
 import ./family
-import ./history { History, Id }
+import ./history { District, History, Id }
 import ./report { Report }
 import ./sheet { Year }
 import ./wording

@@ -126,3 +126,37 @@ test "Tab goes from a district's tree to its area, and back" {
   expect selection_after(["fenwick\r", compare]).starts_with("Dunmere 13,900 12,650")
   expect tree_after(["fenwick\r", compare, "\t"]) == "Fenwick"
 }
+
+test "Enter lists an area's districts, and goes on to their trees" {
+  screen = screen_after([compare, "\r"])
+  expect screen.contains("Carrow (103) until 2012 51,200")
+    and screen.contains("Total: 58,600 → 66,050")
+  expect selection_after([compare, "\r", down.repeat(3)]) == "West Carrow (112) 2012 to 2016"
+  expect tree_after([compare, "\r", down, "\r"]) == "Elmstead"
+  expect selection_after([compare, "\r", down, "\r\t"]).starts_with("Elmstead (105)")
+  expect screen_after([compare, "\r", escape]).contains("6 areas by name")
+}
+
+// A Session doesn't catch a panic, so any would fail this test.
+test "any keys can be pressed on a screen of any size" (choices: List<u8>, columns: u8, rows: u8) {
+  keys = [
+    "\r",
+    "\r",
+    "\t",
+    up,
+    down,
+    left,
+    right,
+    backspace,
+    escape,
+    "\x1b[F",
+    "a",
+    "r",
+    "s",
+    "y",
+    "/",
+  ]
+  var tester = Tester.new(example(), (columns % 100 + 1, rows % 30 + 1))
+  _ = tester.press(choices.first_items(30).map(choice => keys[choice % keys.size]))
+  expect not tester.session.has_quit()
+}

@@ -31,10 +31,19 @@ fn year_list(edit picker: YearPicker, years: [Year]) {
 fn comparison_screen(edit state: App, atlas: Atlas) {
   edit comparer = state.comparer else return
   past = atlas.past
+  if comparer.member is not none { return area_screen(edit state, atlas) }
   area_table(edit comparer, past)
   area_summary(past, comparer.report, comparer.area())
-  help([("y", "years"), ("s", "sort"), ("/", "find"), ("Tab", "browse"), ("q", "quit")])
+  help([
+    ("Enter", "districts"),
+    ("y", "years"),
+    ("s", "sort"),
+    ("/", "find"),
+    ("Tab", "browse"),
+    ("q", "quit"),
+  ])
 
+  if ui.is_pressed(:enter) { comparer.member = 0 }
   if ui.is_pressed(:char('s')) { comparer.sort_next_way(past) }
   if ui.is_pressed(:char('y')) { state.picker = YearPicker {} }
   if ui.is_pressed(:escape) { state.is_comparing = false }

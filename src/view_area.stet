@@ -1,0 +1,55 @@
+// The screen that lists one area's districts, including those that came and went between the years.
+part of view
+
+fn area_screen(edit state: App, atlas: Atlas) {
+  edit comparer = state.comparer else return
+  edit selected = comparer.member else return
+  past = atlas.past
+  area = comparer.report.areas[comparer.selected]
+  years = [comparer.report.period.earlier, comparer.report.period.later]
+  columns = [
+    ui.TableColumn { title: "District" },
+    ui.TableColumn { title: "Years", width: :fixed(12) },
+    number_column("{years[0]}"),
+    number_column("{years[1]}"),
+  ]
+
+  ui.panel(area.name, padding: (1, 0), () => {
+    selected = ui.table_list("members", columns, area.members.size, selected, (row, column) => {
+      district = past.districts[area.members[row]]
+      match column {
+        0 => ui.label(district.label.title())
+        1 => ui.label(wording.lifespan(district))
+        else => figure_cell(district, years[column - 2])
+      }
+    })
+
+    ui.separator()
+    ui.text(
+      "Total: {wording.count(area.before.total)} → {wording.count(area.after.total)}",
+      style: strong,
+    )
+  })
+
+  help([
+    ("Enter", "family tree"),
+    ("Esc", "all areas"),
+    ("/", "find"),
+    ("Tab", "browse"),
+    ("q", "quit"),
+  ])
+  chosen = area.members[selected]
+  if ui.is_pressed(:escape) { comparer.member = none }
+  if ui.is_pressed(:enter) { state.open_tree(past, chosen) }
+  common_keys(edit state, atlas)
+}
+
+fn figure_cell(district: District, year: Year) {
+  if not district.exists_in(year) { return ui.label("") }
+  count = district.counts.get(year)
+  ui.label(
+    wording.count(count),
+    style: if count is none { warning } else { Style {} },
+    align: :right,
+  )
+}

@@ -70,6 +70,7 @@ pub data App {
   comparer: Comparer? = none,
   is_comparing: Bool = false,
   picker: YearPicker? = none,
+  prints_on_exit: Bool = false,
 }
 
 pub fn App.new(atlas: Atlas) -> App { App { search: Search.of(atlas, "") } }

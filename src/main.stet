@@ -1,6 +1,7 @@
 // districts FIGURES CHANGES
 //
-// Loads the two files, and shows the districts until the user quits.
+// Loads the two files, and shows the districts until the user quits. With --from and --to, it
+// prints the comparison of those years instead.
 import cli
 import io
 import screen_io { ScreenIo }
@@ -8,21 +9,31 @@ import system
 import terminal
 import extra/term_ui as ui
 import ./app { App, Atlas }
+import ./areas { Period }
 import ./changes
 import ./figures
 import ./history { History }
-import ./sheet { Mistake }
+import ./printout
+import ./report { Report }
+import ./sheet { Mistake, Year }
 import ./view
+import ./wording
 
 // Browses districts through mergers, splits and renamings.
 data Options {
   figures: cli.File,
   changes: cli.File,
   column: Text?,  // the heading of the figures to use, if there are several
-}
+  from: Year?,    // print the comparison of this year and --to as CSV, with no screen
+  to: Year?,      // the other year to compare
+} where (from is none) == (to is none), "--from and --to go together"
 
 Options is cli.Cli {
-  figures as "FIGURES", changes as "CHANGES", column as "--column HEADING"
+  figures as "FIGURES",
+  changes as "CHANGES",
+  column as "--column HEADING",
+  from as "--from YEAR",
+  to as "--to YEAR"
 }
 
 // How long the program has to finish after a signal such as SIGTERM.
@@ -54,11 +65,16 @@ fn load(options: Options) -> History {
   }
 }
 
-// Takes over the terminal, runs the view until it ends, and then puts the terminal back.
+// Takes over the terminal, runs the view until it ends, and then puts the terminal back. Standard
+// output may be going to a file, to take the printout.
 fn run_on_screen(edit state: App, atlas: Atlas) -> ui.Ending {
-  (ending, received) = terminal.full_screen(time_to_stop, screen => with ScreenIo = screen.io() {
-    ui.run(edit state, (edit draft, edit provider) => with ui.View = edit provider {
-      view.show(edit draft, atlas)
+  // Nothing here needs the mouse, and without it the terminal can select numbers to copy.
+  options = ui.Options { uses_mouse: false }
+  (ending, received) = terminal.take_over_output(() => {
+    terminal.full_screen(time_to_stop, screen => with ScreenIo = screen.io() {
+      ui.run(edit state, options, (edit draft, edit provider) => with ui.View = edit provider {
+        view.show(edit draft, atlas)
+      })
     })
   }) catch e {
     fail Failure { message: "can't use the terminal: {e}" }
@@ -69,13 +85,39 @@ fn run_on_screen(edit state: App, atlas: Atlas) -> ui.Ending {
   ending
 }
 
-fn run(options: Options) -> u8 {
-  atlas = Atlas.of(load(options))
-  var state = App.new(atlas)
-  match run_on_screen(edit state, atlas) {
-    :quit => 0
-    :interrupted => 130  // as a shell reports Ctrl-C
+fn print_report(past: History, printed: Report) {
+  io.write_stdout(printout.to_csv(past, printed)) catch e {
+    fail Failure { message: "can't print the comparison: {e}" }
   }
+
+  if printed.incomplete_count > 0 {
+    Log.line("districts: {system.unquoted_line(wording.gap_warning(printed.incomplete_count))}")
+  }
+}
+
+fn period_in(past: History, from: Year, to: Year) -> Period {
+  for year in [from, to] {
+    if not past.years.has(year) { fail Failure { message: "there are no figures for {year}" } }
+  }
+
+  Period.between(from, to) else fail Failure { message: "--from and --to are the same year" }
+}
+
+fn browse(atlas: Atlas) -> u8 {
+  var state = App.new(atlas)
+  if run_on_screen(edit state, atlas) is :interrupted { return 130 }  // as a shell reports Ctrl-C
+  if state.prints_on_exit and state.comparer is some(comparer) {
+    print_report(atlas.past, comparer.report)
+  }
+
+  0
+}
+
+fn run(options: Options) -> u8 {
+  past = load(options)
+  (some(from), some(to)) = (options.from, options.to) else return browse(Atlas.of(past))
+  print_report(past, Report.of(past, period_in(past, from, to)))
+  0
 }
 
 fn main() -> u8 {

@@ -77,3 +77,47 @@ test "a conflict between the files is reported in the one that shows it" {
   Fs.files["changes.csv"].extend("2016,rename,1,Ashby,1,Brook\n")
   expect main() == 1 and Log.lines[0].starts_with("districts: changes.csv, line 3: the changes say")
 }
+
+const printed = """
+  area,codes_2010,codes_2020,people_2010,people_2020,change,percent
+  Ashvale,1,1,1200,1500,300,25.0
+
+  """
+
+fn add_arguments(words: Str) {
+  for word in words.words() { Env.arguments.push(word) }
+}
+
+test "p prints the comparison once the screen has closed, and q doesn't" {
+  run_as_written()
+  key = each("p", "q")
+  Stdin.after(1s, "\t\r\r{key}")
+  expect main() == 0 and Terminal.mode is :normal
+  expect Stdout.out.ends_with(printed) == (key == "p")
+}
+
+test "--from and --to print the comparison without a terminal" {
+  run_as_written()
+  Terminal.attached = false
+  add_arguments(each("--from 2010 --to 2020", "--from 2020 --to 2010"))
+  expect main() == 0 and Stdout.out == printed and Log.lines.is_empty()
+}
+
+test "a printout that lacks a figure comes with a warning" {
+  run_as_written()
+  Fs.files["figures.csv"].extend("2020,2,Brook,7\n")
+  add_arguments("--from 2010 --to 2020")
+  expect main() == 0 and Stdout.out == "{printed}Brook,2,2,,7,,\n"
+  expect Log.lines[0].starts_with("districts: 1 area lacks a figure")
+}
+
+test "years that can't be compared are refused" {
+  run_as_written()
+  (arguments, code, message) = each(
+    ("--from 2010 --to 2015", 1, "there are no figures for 2015"),
+    ("--from 2010 --to 2010", 1, "--from and --to are the same year"),
+    ("--from 2010", 2, "--from and --to go together"),
+  )
+  add_arguments(arguments)
+  expect main() == code and Stdout.out.is_empty() and Log.lines[0].contains(message)
+}

@@ -38,6 +38,7 @@ fn comparison_screen(edit state: App, atlas: Atlas) {
     ("Enter", "districts"),
     ("y", "years"),
     ("s", "sort"),
+    ("p", "print CSV"),
     ("/", "find"),
     ("Tab", "browse"),
     ("q", "quit"),
@@ -47,6 +48,11 @@ fn comparison_screen(edit state: App, atlas: Atlas) {
   if ui.is_pressed(:char('s')) { comparer.sort_next_way(past) }
   if ui.is_pressed(:char('y')) { state.picker = YearPicker {} }
   if ui.is_pressed(:escape) { state.is_comparing = false }
+  if ui.is_pressed(:char('p')) {
+    state.prints_on_exit = true
+    ui.quit()
+  }
+
   common_keys(edit state, atlas)
 }
 

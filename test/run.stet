@@ -1,6 +1,5 @@
 // Types into the built program, PROGRAM, on a terminal of its own, and checks what it draws.
-//
-// Keep this to starting, a key or two and quitting. Test whole screens with a ui.Session.
+// Whole screens are tested in src/view.tests.
 import exec
 import io
 import net
@@ -26,14 +25,24 @@ fn main() {
     input_permit: exec.any_input(),
   }
 
-  io.save("figures.csv", "year,code,name,people\n2010,1,Ashby,1200\n")
-  io.save("changes.csv", "date,change,old_code,old_name,new_code,new_name\n")
+  io.save("figures.csv", "year,code,name,people\n2010,1,Ashby,1200\n2020,1,Ashvale,1500\n")
+  io.save(
+    "changes.csv",
+    "date,change,old_code,old_name,new_code,new_name\n2015,rename,1,Ashby,1,Ashvale\n",
+  )
   :started(child) =
     exec.start("{program} figures.csv changes.csv", options) else panic("it didn't start")
   terminal = Exec.stream(child, :input) else panic("it has no terminal")
   var screen = tui.Pane.new(80, 24, 0)
   wait_for(terminal, edit screen, "Ashby")
-  terminal.add("\x11".bytes)
+  terminal.add("ashby\r".bytes)
+  wait_for(terminal, edit screen, "Family tree of Ashby (1)")
+  terminal.add("\x1b[C".bytes)
+  wait_for(terminal, edit screen, "Family tree of Ashvale (1)")
+  terminal.add("\t\r\r".bytes)
+  wait_for(terminal, edit screen, "Total: 1,200 → 1,500 (+300, +25.0%)")
+  terminal.add("p".bytes)
+  wait_for(terminal, edit screen, "Ashvale,1,1,1200,1500,300,25.0")
 
   // Read to the end, since it can't end while the terminal's buffer is full.
   while tasks.limit_waits(10s, () => terminal.next()) is not none {}

@@ -1,0 +1,23 @@
+import ./areas { Period }
+import ./samples { example, history_of }
+
+fn printed(past: History) -> Text {
+  to_csv(past, Report.of(past, Period { earlier: 2010, later: 2020 }))
+}
+
+test "each area has a row, with its codes and totals in both years" {
+  expect printed(example()).lines() == [
+    "area,codes_2010,codes_2020,population_2010,population_2020,change,percent",
+    "Carrow Vale + East Carrow,103|105,111|115,58600,66050,7450,12.7",
+    "Dunmere,104|106,104,13900,12650,-1250,-9.0",
+    "Hartwell + Newhaven,108,101|108,10450,12750,2300,22.0",
+    "Kingsmead,107,107,15100,14200,-900,-6.0",
+    "Moorside,110,114,11950,13400,1450,12.1",
+    "Ivy Cross,109,109,,2050,,",
+  ]
+}
+
+test "a name with a comma is quoted, and growth from zero has no percentage" {
+  past = history_of([`2010,1,"Ash, Upper",0`, `2020,1,"Ash, Upper",4`])
+  expect printed(past).lines()[1] == `"Ash, Upper",1,1,0,4,4,`
+}

@@ -1,3 +1,4 @@
+import ./changes
 import ./samples { history_of }
 
 const decade = Period { earlier: 2010, later: 2020 }
@@ -40,4 +41,35 @@ test "a percentage is rounded away from zero, and there's none from zero" {
   expect Totals { before: 2000, after: 1995 }.per_mille() == -3
   expect Totals { before: 0, after: 5 }.per_mille() is none
   expect Totals { before: 1, after: Int.max_value() }.per_mille() == 9223372036854775806000
+}
+
+type Small = Int where 0 <= it <= 3
+
+// A label from a pool so small that rows often contradict each other.
+fn label(number: Small, is_renamed: Bool) -> Text {
+  "{number},{if is_renamed { "New" } else { "Old" }}"
+}
+
+test "careless files are refused, or else each figure is in one area" (
+  counted: List<(Bool, Small, Bool)>,
+  changed: List<(Small, changes.Kind, Small, Bool, Small, Bool)>,
+) {
+  rows = counted.first_items(4)
+  figure_rows = rows.map(
+    ((is_later, code, name)) => "{if is_later { 2020 } else { 2010 }},{label(code, name)},1"
+  )
+  change_rows = changed.first_items(4)
+    .map(((step, kind, old_code, old_name, new_code, new_name)) => {
+      "{2010 + 5 * step},{kind.name},{label(old_code, old_name)},{label(new_code, new_name)}"
+    })
+
+  past = history_of(figure_rows.map(row => row[..]), change_rows.map(row => row[..])) catch _ {
+    return
+  }
+
+  compared = compare(past, decade)
+  before = compared.flat_map(area => copy area.before.districts)
+  after = compared.flat_map(area => copy area.after.districts)
+  expect before.count(id => past.districts[id].counts.has(2010)) == rows.count(row => not row.0)
+  expect after.count(id => past.districts[id].counts.has(2020)) == rows.count(row => row.0)
 }

@@ -56,7 +56,7 @@ fn comparison_screen(edit state: App, atlas: Atlas) {
   common_keys(edit state, atlas)
 }
 
-// A number is never cut short to fit, so the columns are as wide as their cells.
+// The numbers get the room that they need, and the names what is left.
 fn number_column(title: Str) -> ui.TableColumn {
   ui.TableColumn { title, width: :fit, align: :right }
 }

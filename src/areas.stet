@@ -64,13 +64,6 @@ pub fn group(past: History, period: Period) -> List<List<Id>> {
   teams = followers(leaders)
   var found = List<List<Id>>()
   for leader, members in teams {
-    invariant every area in found {
-      area.size > 0
-        and area[0] < leaders.size
-        and leaders[area[0]] < leader
-        and area == teams[leaders[area[0]]]
-    }
-
     invariant every id in 0..past.districts.size {
       if is_there(past.districts[id], period.earlier)
           or is_there(past.districts[id], period.later) {
@@ -102,8 +95,6 @@ fn followers(leaders: [Id]) -> List<List<Id>> {
 
   var teams = List.filled(leaders.size, List<Id>())
   for next, its_leader in leaders {
-    invariant teams.size == leaders.size
-    invariant every id in 0..next { leaders[id] < teams.size and teams[leaders[id]].has(id) }
     invariant every leader, team in teams {
       every id in team {
         id < next and leaders[id] == leader and team.count_of(id) == 1

@@ -12,3 +12,15 @@
 4. No figure is divided or guessed. A total is the sum of whole districts' figures, and if one is missing there's no total.
 5. A code that's reused for an unrelated district doesn't make the two the same place.
 6. Any name that a district has had finds it, and its family tree leads to all of its predecessors and successors.
+
+## Other rules
+- Names are matched without regard to case, accents or extra spaces. In the files, codes have to match exactly, so 007 isn't 7.
+- A district that no listed change begins or ends is taken to be there in every year. Where it has no figure, its area is listed last, has no change, and is left out of the overall total, with a warning.
+- A merger that names one old district is into one that was already there.
+- Changes with the same date happen together, so districts can swap codes. A year by itself means 1 January. Two changes in a row to one district need different dates.
+- The files are refused if a code has two rows in one year, a change is repeated, a district has a figure or a change after it ended, or a new district takes a code that's still in use.
+- A district that keeps its name through a change is listed twice, once before and once after.
+- An area is named after its districts in the later year.
+- A percentage has one decimal place, with halves rounded away from zero. There's none for growth from zero.
+- A family tree shows eight generations each way, and each branch once. "…" marks one that goes on, and stepping to it shows the rest.
+- The exit code is 1 for a mistake in a file or for years that can't be compared, 2 for a wrong command line, and 130 after Ctrl-C.

@@ -1,2 +1,61 @@
 # Districts Through the Years
-Browses districts through mergers, splits and renamings, and finds the smallest areas that can fairly be compared between two years. SPEC.md describes it.
+Browses districts through mergers, splits and renamings, and finds the smallest areas that can fairly be compared between two years. It runs in a terminal, and never changes a file.
+
+    stet build
+    tmp/main example/figures.csv example/changes.csv
+
+Type `carrow` and press Enter to open its family tree. Then press Tab and pick two years.
+
+    Area                            2010   2020 Change     %
+    Carrow Vale + East Carrow     58,600 66,050 +7,450 +12.7
+    Dunmere                       13,900 12,650 -1,250  -9.0
+    Hartwell + Newhaven           10,450 12,750 +2,300 +22.0
+    Kingsmead                     15,100 14,200   -900  -6.0
+    Moorside                      11,950 13,400 +1,450 +12.1
+    Ivy Cross                  no figure  2,050
+
+| Screen | Keys |
+|-|-|
+| Search | Type any name, old or new, or a code. ↑ ↓ choose, Enter opens the family tree, and Esc clears. |
+| Family tree | ← steps to a predecessor and → to a successor. ↑ ↓ and Enter step to any relative, and Backspace steps back. |
+| Comparison | Enter lists an area's districts, `y` picks other years, `s` sorts, and `p` quits and prints the table as CSV. |
+| Anywhere | Tab switches between browsing and comparing, and Ctrl-Q quits. Outside the search, Esc goes back, `/` starts a new search and `q` quits. |
+
+The CSV has each area's codes in both years, joined by `|`, for drawing the map. To keep it, add `> areas.csv` to the command and press `p`, or skip the screen:
+
+    tmp/main example/figures.csv example/changes.csv --from 2010 --to 2020 > areas.csv
+
+## The two files
+Both are CSV in UTF-8, with a heading row. Columns and rows can be in any order. A mistake is reported with its file and line.
+
+**Figures** have a row for each district in each year. The column of counts can have any heading, and if there are several, `--column HEADING` chooses one. A count is digits alone, or blank if it's unknown.
+
+    year,code,name,population
+    2000,101,Ashby,8200
+
+**Changes** have a row for each old district that gave ground to a new one. The date is a year or a day, and the change is `merger`, `split` or `rename`. A new code for the same place is a `rename` too.
+
+    date,change,old_code,old_name,new_code,new_name
+    2004,merger,101,Ashby,110,Northmoor
+    2004,merger,102,Brookfield,110,Northmoor
+    2013,rename,107,Königsau,107,Kingsmead
+    2014,merger,106,Fenwick,104,Dunmere
+    2017,split,108,Hartwell,101,Newhaven
+
+- A year's changes come before its figures. If one came after the count, date it in the next year.
+- A district is known by its code and its name together. Newhaven has Ashby's old code, and nothing else to do with it.
+- A district that takes in ground keeps its own, as Dunmere does. One that loses a single part keeps the rest, as Hartwell does. So a border that moved is one `split` row, from the loser to the gainer.
+- A district that loses several parts on one date and lives on needs a row to itself as well.
+
+The areas are only as good as the list of changes. One that's left out often shows as an area with "no figure", but a border that moved between two districts that both kept their names leaves no sign.
+
+## What's proved, and what's tested
+Once the files have been turned into districts and the changes between them, these are proved for any two years:
+- Every district in either year is in exactly one area.
+- No change between the two years moves ground into or out of an area.
+- No area could be smaller: any set of districts that no such change crosses has all of an area or none of it.
+- An area's total for a year is the sum of the whole figures of its districts in that year. If one is missing, there's no total.
+
+Reading the files is only tested, and that includes telling apart districts that share a code, and working out which live on. One test makes random changes to a country of known plots, reusing codes and names, and checks that each area has the same plots in both years. The search, the family trees, the changes and percentages, the overall total, the sorting, the screens and the CSV are only tested too. That each area has a district in both years is checked at run time.
+
+test/large.py loads and compares 100,000 districts, which takes about a second.

@@ -16,14 +16,37 @@ pub type Step =
   | rename(district: u8, name: u8)
   | count
 
+// Part of a reform. `taker` is a district that's already there, and `heir` is one of a few new
+// ones, so that several moves often give ground to the same one.
+pub type Move =
+  | shift_border(plot: u8, taker: u8)
+  | carve_out(plot: u8, heir: u8)
+  | share_out(district: u8, first_taker: u8)
+  | abolish(district: u8, heir: u8)
+
+// Moves that all take effect on one date. `shuffle` chooses the new districts' codes and names.
+pub data Reform { moves: List<Move>, shuffle: u8, is_brief: Bool }
+
+const heir_count = 4
+const names: [Str; 3] = ["Ash", "Birch", "Cedar"]
+
 // `may_hold` has, for each count so far, the plots that the district could hold for all that a
 // reader of the files can tell, who knows only that count's map.
 pub data Place { code: Int, name: Text, plots: List<Int>, may_hold: List<Set<Int>> = [] }
 
 pub fn Place.cells(self) -> Text { "{@code},{@name}" }
 
-// The map at a count.
-pub data Census { year: Year, places: List<Place> }
+// The map at a count. `uncounted` has the plots of the districts that were given no figure.
+pub data Census { year: Year, places: List<Place>, uncounted: Set<Int> }
+
+// A district, by its position, whose figure is blank or whose whole row is left out.
+pub type Gap = blank(u8) | no_row(u8)
+
+fn Gap.position(self, place_count: Int) -> Int {
+  match self {
+    :blank(choice) | :no_row(choice) => Int(choice) % place_count
+  }
+}
 
 pub data Country {
   places: List<Place>,
@@ -35,7 +58,7 @@ pub data Country {
 }
 
 // Begins with a count of equal districts, which all have one name.
-pub fn Country.new(district_count: Int, plots_each: Int) -> Country {
+pub fn Country.new(district_count: Int, plots_each: Int, gaps: [Gap] = []) -> Country {
   places = List.filled_by(district_count, at => Place {
     code: at + 1,
     name: "Ash",
@@ -43,7 +66,7 @@ pub fn Country.new(district_count: Int, plots_each: Int) -> Country {
   })
 
   var country = Country { places }
-  country.take_count()
+  country.take_count(gaps)
   country
 }
 
@@ -58,22 +81,33 @@ pub fn Country.history(self) -> History {
 // Each plot has a bit of its own, so two totals are equal only if they're of the same plots.
 pub fn people(plots: [Int], year: Int) -> Int { plots.sum(plot => (1 << plot) * year) }
 
-pub fn Country.take_count(edit self) {
-  for edit place in @places {
+pub fn Country.take_count(edit self, gaps: [Gap] = []) {
+  var uncounted = Set<Int>()
+  size = @places.size
+  for at, edit place in @places {
     place.may_hold.push(Set.of(place.plots))
-    @figure_rows.push("{@year},{place.cells()},{people(place.plots, @year)}")
+    gap = gaps.first_where(each => each.position(size) == at)
+    if gap is not none { uncounted.extend(place.plots) }
+    start = "{@year},{place.cells()},"
+    match gap {
+      none => @figure_rows.push("{start}{people(place.plots, @year)}")
+      some(:blank(_)) => @figure_rows.push(start)
+
+      // The files can't know of a district that they've never named.
+      some(:no_row(_)) => if @censuses.is_empty() { @figure_rows.push(start) }
+    }
   }
 
-  @censuses.push(Census { year: @year, places: @places })
+  @censuses.push(Census { year: @year, places: @places, uncounted })
   (@year, @day) = (@year + 1, 1)
 }
 
 fn Country.pick(edit self, choice: u8) -> Place { @places.remove(Int(choice) % @places.size) }
 
-fn Country.new_place(self, name: u8, plots: [Int]) -> Place {
+fn new_place(others: [Place], name: u8, plots: [Int]) -> Place {
   var code = 1
-  while @places.any(place => place.code == code) { code += 1 }
-  Place { code, name: ["Ash", "Birch", "Cedar"][name % 3], plots }
+  while others.any(place => place.code == code) { code += 1 }
+  Place { code, name: names[name % 3], plots }
 }
 
 // Adds a district, whose ground came from `sources`.
@@ -84,13 +118,23 @@ fn Country.found(
   sources: [Place],
   is_brief: Bool = false,
 ) {
+  for source in sources {
+    if not (is_brief and source.cells() == place.cells()) { @list_change(kind, source, place) }
+  }
+
+  @settle(place, sources)
+}
+
+fn Country.list_change(edit self, kind: Str, source: Place, place: Place) {
+  date = "{@year}-{(1 + @day / 28).zero_pad(2)}-{(1 + @day % 28).zero_pad(2)}"
+  @change_rows.push("{date},{kind},{source.cells()},{place.cells()}")
+}
+
+// Puts a district on the map, without writing anything in the files.
+fn Country.settle(edit self, take place: Place, sources: [Place]) {
   place.may_hold = List.filled(@censuses.size, Set<Int>())
   for source in sources {
     for census, plots in source.may_hold { place.may_hold[census].add_all(plots) }
-    if not (is_brief and source.cells() == place.cells()) {
-      date = "{@year}-{(1 + @day / 28).zero_pad(2)}-{(1 + @day % 28).zero_pad(2)}"
-      @change_rows.push("{date},{kind},{source.cells()},{place.cells()}")
-    }
   }
 
   @places.push(place)
@@ -109,7 +153,7 @@ pub fn Country.take_step(edit self, step: Step) {
   match step {
     :merge(first, second, name) if has_several => {
       (a, b) = (@pick(first), @pick(second))
-      @found(@new_place(name, a.plots + b.plots), "merger", [a, b])
+      @found(new_place(@places, name, a.plots + b.plots), "merger", [a, b])
     }
     :absorb(keeper, other, is_brief) if has_several => {
       (a, b) = (@pick(keeper), @pick(other))
@@ -118,14 +162,14 @@ pub fn Country.take_step(edit self, step: Step) {
     :split(whole, cut, name) if @can_cut(whole) => {
       source = @pick(whole)
       (left, right) = cut_in_two(source, cut)
-      @found(@new_place(name, left), "split", [source])
-      @found(@new_place(cut, right), "split", [source])
+      @found(new_place(@places, name, left), "split", [source])
+      @found(new_place(@places, cut, right), "split", [source])
     }
     :break_away(whole, cut, is_brief) if @can_cut(whole) => {
       source = @pick(whole)
       (kept, lost) = cut_in_two(source, cut)
       @found(Place { ..source, plots: kept }, "split", [source], is_brief)
-      @found(@new_place(cut, lost), "split", [source])
+      @found(new_place(@places, cut, lost), "split", [source])
     }
     :transfer(giver, taker, cut) if has_several and @can_cut(giver) => {
       (a, b) = (@pick(giver), @pick(taker))
@@ -135,9 +179,96 @@ pub fn Country.take_step(edit self, step: Step) {
     }
     :rename(district, name) => {
       source = @pick(district)
-      @found(@new_place(name, source.plots), "rename", [source])
+      @found(new_place(@places, name, source.plots), "rename", [source])
     }
     :count => @take_count()
     else => {}
+  }
+}
+
+fn Place.overlaps(self, other: Place) -> Bool { @plots.any(plot => other.plots.has(plot)) }
+
+// Returns each plot's owner after the moves: a position in `places`, or for an heir, one past them.
+fn owners_after(places: [Place], moves: [Move]) -> List<Int> {
+  var owners = List.filled(places.sum(place => place.plots.size), 0)
+  for at, place in places {
+    for plot in place.plots { owners[plot] = at }
+  }
+
+  (plot_count, place_count) = (owners.size, places.size)
+  for move in moves {
+    match move {
+      :shift_border(plot, taker) => owners[Int(plot) % plot_count] = Int(taker) % place_count
+      :carve_out(plot, heir) => owners[Int(plot) % plot_count] = place_count + heir % heir_count
+      :share_out(district, first_taker) => {
+        for at, plot in places[Int(district) % place_count].plots {
+          owners[plot] = (at + first_taker) % place_count
+        }
+      }
+      :abolish(district, heir) => for plot in places[Int(district) % place_count].plots {
+        owners[plot] = place_count + heir % heir_count
+      }
+    }
+  }
+
+  owners
+}
+
+// Returns the map after a reform. A district lives on if it keeps any of its own ground, and the
+// new ones take the codes of those that don't before they take any others.
+fn redrawn(before: [Place], reform: Reform) -> List<Place> {
+  owners = owners_after(before, reform.moves)
+  var after = List<Place>(), unnamed = List<List<Int>>()
+  for owner, plots in List.filled_by(owners.size, plot => plot).group_by(plot => owners[plot]) {
+    if before.get(owner) is some(place) and place.plots.any(plot => plots.has(plot)) {
+      after.push(Place { ..place, plots })
+    } else {
+      unnamed.push(plots)
+    }
+  }
+
+  for plots in unnamed {
+    freed = before.filter(former => not after.any(place => place.code == former.code))
+    if freed.is_empty() {
+      after.push(new_place(after, reform.shuffle, plots))
+    } else {
+      // With the same name too, it would be the same district.
+      former = freed[Int(reform.shuffle) % freed.size]
+      name = names.filter(each => each != former.name)[reform.shuffle / 4 % 2]
+      after.push(Place { code: former.code, name, plots })
+    }
+  }
+
+  after
+}
+
+// Redraws the map, and lists each old district that overlaps a new one.
+pub fn Country.enact(edit self, reform: Reform) {
+  @day += 1
+  before = replace(edit @places, [])
+  after = redrawn(before, reform)
+  for place in after {
+    sources = before.filter(source => source.overlaps(place))
+    if sources is [only] and only.cells() == place.cells() and only.plots.size == place.plots.size {
+      @places.push(only)
+      continue
+    }
+
+    for source in sources {
+      heirs = after.filter(heir => heir.overlaps(source))
+      if reform.is_brief and source.cells() == place.cells() and heirs.size <= 2 { continue }
+
+      // Some lists call it a merger when a district is shared out among others.
+      is_shared_out = sources.size > 1 and not heirs.any(heir => heir.cells() == source.cells())
+      kind = if heirs.size > 1 {
+        if is_shared_out and reform.shuffle % 2 == 1 { "merger" } else { "split" }
+      } else {
+        if sources.size > 1 { "merger" } else { "rename" }
+      }
+
+      @list_change(kind, source, place)
+    }
+
+    @settle(place, sources)
   }
 }

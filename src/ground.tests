@@ -1,7 +1,7 @@
 // Checks everything from the files to the totals against a model that has real ground.
 import ./areas { Period }
 import ./comparison
-import ./country { Census, Country, Step, people }
+import ./country { Census, Country, Gap, Reform, Step, people }
 import ./history { History, Id }
 
 // The plots of each smallest area: sets that overlap are joined until none do.
@@ -28,6 +28,10 @@ fn plots_of(districts: [Id], past: History, census: Census) -> List<Int> {
     .sorted()
 }
 
+fn total_of(plots: [Int], census: Census) -> Int? {
+  if plots.any(plot => census.uncounted.has(plot)) { none } else { people(plots, census.year) }
+}
+
 fn check_areas(model: Country) {
   past = model.history()
   for index, earlier in model.censuses {
@@ -36,8 +40,8 @@ fn check_areas(model: Country) {
       for area in comparison.compare(past, Period { earlier: earlier.year, later: later.year }) {
         plots = plots_of(area.before.districts, past, earlier)
         expect plots_of(area.after.districts, past, later) == plots
-        expect area.before.total == people(plots, earlier.year)
-        expect area.after.total == people(plots, later.year)
+        expect area.before.total == total_of(plots, earlier)
+        expect area.after.total == total_of(plots, later)
         found.push(plots)
       }
 
@@ -49,6 +53,20 @@ fn check_areas(model: Country) {
 test "areas are the smallest that cover the same ground" (steps: List<Step>) {
   var model = Country.new(6, plots_each: 2)
   for step in steps.first_items(25) { model.take_step(step) }
+  model.take_count()
+  check_areas(model)
+}
+
+test "so they are when many changes share a date, and figures are missing" (
+  first_gaps: List<Gap>,
+  years: List<(List<Reform>, List<Gap>)>,
+) {
+  var model = Country.new(10, plots_each: 3, first_gaps.first_items(2))
+  for (reforms, gaps) in years.first_items(4) {
+    for reform in reforms.first_items(2) { model.enact(reform) }
+    model.take_count(gaps.first_items(2))
+  }
+
   model.take_count()
   check_areas(model)
 }

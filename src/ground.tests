@@ -1,8 +1,11 @@
-// Checks everything from the files to the totals against a model that has real ground.
+// Checks everything from the files to the printout against a model that has real ground.
+import csv
 import ./areas { Period }
 import ./comparison
 import ./country { Census, Country, Gap, Reform, Step, people }
 import ./history { History, Id }
+import ./printout
+import ./report { Order, Report }
 
 // The plots of each smallest area: sets that overlap are joined until none do.
 fn smallest_areas(later: Census, earlier_census: Int) -> List<List<Int>> {
@@ -32,6 +35,50 @@ fn total_of(plots: [Int], census: Census) -> Int? {
   if plots.any(plot => census.uncounted.has(plot)) { none } else { people(plots, census.year) }
 }
 
+// The plots that a map would shade for a cell of the printout, such as "3|12".
+fn plots_drawn(codes: Str, census: Census) -> List<Int> {
+  codes.split('|')
+    .list()
+    .flat_map(code => {
+      place = census.places.first_where(each => "{each.code}" == code)
+        else panic("{code} wasn't a code in {census.year}")
+      copy place.plots
+    })
+    .sorted()
+}
+
+fn cell(number: Int?) -> Text { number.map(known => "{known}") else "" }
+
+// `expected` has each area's plots.
+fn check_report(
+  past: History,
+  earlier: Census,
+  later: Census,
+  order: Order,
+  expected: [List<Int>],
+) {
+  shown = Report.of(past, Period { earlier: earlier.year, later: later.year }, order)
+  var found = List<List<Int>>(), compared = List<Int>(), incomplete_count = 0
+  for row in csv.rows(printout.to_csv(past, shown), ',')[1..] {
+    plots = plots_drawn(row[1], earlier)
+    (before, after) = (total_of(plots, earlier), total_of(plots, later))
+    expect plots_drawn(row[2], later) == plots and row[3] == cell(before) and row[4] == cell(after)
+    if before is some(from) and after is some(to) {
+      expect row[5] == "{to - from}"
+      compared.extend(plots)
+    } else {
+      expect row[5].is_empty() and row[6].is_empty()
+      incomplete_count += 1
+    }
+
+    found.push(plots)
+  }
+
+  expect found.sorted() == expected and shown.incomplete_count == incomplete_count
+  expect shown.overall.before == people(compared, earlier.year)
+  expect shown.overall.after == people(compared, later.year)
+}
+
 fn check_areas(model: Country) {
   past = model.history()
   for index, earlier in model.censuses {
@@ -45,7 +92,9 @@ fn check_areas(model: Country) {
         found.push(plots)
       }
 
-      expect found.sorted() == smallest_areas(later, index)
+      expected = smallest_areas(later, index)
+      expect found.sorted() == expected
+      check_report(past, earlier, later, Order.all[later.year % Order.all.size], expected)
     }
   }
 }

@@ -31,8 +31,18 @@ const heir_count = 4
 const names: [Str; 3] = ["Ash", "Birch", "Cedar"]
 
 // `may_hold` has, for each count so far, the plots that the district could hold for all that a
-// reader of the files can tell, who knows only that count's map.
-pub data Place { code: Int, name: Text, plots: List<Int>, may_hold: List<Set<Int>> = [] }
+// reader of the files can tell, who knows only that count's map. `life` is a position in
+// `Country.lives`.
+pub data Place {
+  code: Int,
+  name: Text,
+  plots: List<Int>,
+  may_hold: List<Set<Int>> = [],
+  life: Size = 0,
+}
+
+// A district from one change to the next. `parents` are the lives that its ground came from.
+pub data Life { code: Int, name: Text, parents: List<Size> = [] }
 
 pub fn Place.cells(self) -> Text { "{@code},{@name}" }
 
@@ -50,6 +60,7 @@ fn Gap.position(self, place_count: Int) -> Int {
 
 pub data Country {
   places: List<Place>,
+  lives: List<Life>,
   year: Year = 1900,
   day: Int = 1,
   censuses: List<Census> = [],
@@ -63,9 +74,14 @@ pub fn Country.new(district_count: Int, plots_each: Int, gaps: [Gap] = []) -> Co
     code: at + 1,
     name: "Ash",
     plots: List.filled_by(plots_each, plot => at * plots_each + plot),
+    life: at,
   })
 
-  var country = Country { places }
+  var country = Country {
+    lives: places.map(place => Life { code: place.code, name: place.name }),
+    places,
+  }
+
   country.take_count(gaps)
   country
 }
@@ -137,6 +153,8 @@ fn Country.settle(edit self, take place: Place, sources: [Place]) {
     for census, plots in source.may_hold { place.may_hold[census].add_all(plots) }
   }
 
+  place.life = @lives.size
+  @lives.push(Life { code: place.code, name: place.name, parents: sources.map(each => each.life) })
   @places.push(place)
 }
 

@@ -31,3 +31,45 @@ test "an empty query lists everything, and an unknown name nothing" {
   expect found(example(), "").size == example().districts.size
   expect found(example(), "atlantis").is_empty()
 }
+
+// Parts of names, with how someone might type each. Some begin others, and some look like codes.
+table Word | written: Str  | typed: Str {
+  ash      | "Ash"         | "ASH"
+  ashby    | "Ashby"       | "ashby"
+  konig    | "König"       | "konig"
+  koln     | "Ko\u{308}ln" | "KÖLN"
+  strasse  | "Straße"      | "STRASSE"
+  izmir    | "İzmir"       | "izmir"
+  volos    | "Βόλος"       | "ΒΟΛΟΣ"
+  kyoto    | "京都"        | "京都"
+  aquila   | "L’Aquila"    | "l'aquila"
+  saint    | "St.,"        | "st.,"
+  one      | "1"           | "1"
+  twelve   | "12"          | "12"
+}
+
+type Name = List<Word> where 1 <= it.size <= 3
+
+test "each name in a line of renamings finds its district, however it's typed" (
+  first: Name,
+  later: List<Name>,
+) {
+  names = [first] + later.first_items(12)
+  cells = List.filled_by(names.size, at => {
+    "{at + 1},\" {names[at].map(word => word.written).join("\u{a0} ")}\""
+  })
+
+  renamings = List.filled_by(names.size - 1, at => "{2001 + at},rename,{cells[at]},{cells[at + 1]}")
+  past = history_of(["2000,{cells[0]},5"], renamings.map(row => row[..]))
+  index = Index.of(past)
+  for at, name in names {
+    matches = index.find(" {name.map(word => word.typed).join("  ")} ")
+    codes = matches.map(id => past.districts[id].label.code.to_int() else panic("it's a number"))
+    place = codes.find(at + 1) else panic("it wasn't found")
+    expect Set.of(matches).size == matches.size
+
+    // Only a namesake, or a district with the name as its code, comes before it.
+    expect codes[..place].all(code => names[code - 1] == name or name[0].typed == "{code}")
+    expect index.find("{at + 1}").has(matches[place])
+  }
+}

@@ -22,5 +22,5 @@
 - A district that keeps its name through a change is listed twice, once before and once after.
 - An area is named after its districts in the later year.
 - A percentage has one decimal place, with halves rounded away from zero. There's none for growth from zero.
-- A family tree shows eight generations each way, and each branch once. "…" marks one that goes on, and stepping to it shows the rest.
+- A family tree shows eight generations each way, and each branch once, where it's nearest. "…" marks one that goes on, and stepping to it shows the rest.
 - The exit code is 1 for a mistake in a file or for years that can't be compared, 2 for a wrong command line, and 130 after Ctrl-C.

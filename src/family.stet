@@ -46,12 +46,35 @@ pub fn Tree.of(past: History, subject: Id) -> Tree {
 }
 
 // Districts can split and merge again, so each one's branch is drawn only once. Otherwise a tree
-// could double in size with every generation.
-type Walk { direction: Direction, rows: List<Row> = [], drawn: Set<Id> = Set() }
+// could double in size with every generation. It's drawn where it's nearest to the subject, since
+// further out it could be cut off too soon.
+type Walk {
+  direction: Direction,
+  nearest: Map<Id, Int>,
+  rows: List<Row> = [],
+  drawn: Set<Id> = Set(),
+}
+
+// Returns the first generation that each relative is in. It leaves out the last one that's shown,
+// where no branch begins.
+fn nearest_generations(past: History, subject: Id, direction: Direction) -> Map<Id, Int> {
+  var nearest = Map<Id, Int>(), latest: List<Id> = [subject]
+  for generation in 1..generations_shown {
+    for parent in replace(edit latest, []) {
+      for id in direction.relatives(past.districts[parent]) {
+        if nearest.has(id) { continue }
+        nearest[id] = generation
+        latest.push(id)
+      }
+    }
+  }
+
+  nearest
+}
 
 // The rows are in order outward from the subject.
 fn branches(past: History, subject: Id, direction: Direction) -> List<Row> {
-  var walk = Walk { direction }
+  var walk = Walk { direction, nearest: nearest_generations(past, subject, direction) }
   walk.add_relatives(past, subject, "", 1)
   walk.rows
 }
@@ -66,7 +89,7 @@ fn Walk.add_relatives(edit self, past: History, parent: Id, indent: Str, generat
     id = direction.far_end(link)
     is_last = index == links.size - 1
     goes_on = not direction.links(past.districts[id]).is_empty()
-    is_drawn_here = goes_on and generation < generations_shown and @drawn.add(id)
+    is_drawn_here = goes_on and @nearest.get(id) == generation and @drawn.add(id)
     corner = if is_last { direction.last_corner } else { "├─ " }
     @rows.push(Row { id, branch: indent + corner, link, has_more: goes_on and not is_drawn_here })
     if is_drawn_here {

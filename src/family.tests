@@ -49,6 +49,21 @@ test "a long line is marked where it's cut off, and goes on in that district's o
   expect drawing(past, "N8").last() == "   └─ N10"
 }
 
+test "a branch is drawn on the shortest path to it, so that a long one doesn't cut it off" {
+  renamings = List.filled_by(5, n => "{2002 + n},rename,1,N{n},1,N{n + 1}")
+  others = [
+    "2001,split,9,A,1,N0",
+    "2001,split,9,A,2,B",
+    "2010,merger,1,N5,3,M",
+    "2010,merger,2,B,3,M",
+    "2011,rename,3,M,3,Y",
+    "2012,rename,3,Y,3,Z",
+  ]
+  past = history_of(["2000,9,A,5"], renamings.map(row => row[..]) + others)
+  expect drawing(past, "A")[7..]
+    == ["│{" ".repeat(17)}└─ M …", "└─ B", "   └─ M", "      └─ Y", "         └─ Z"]
+}
+
 test "a reused code isn't in the tree, and is named as unrelated" {
   expect drawing(example(), "Newhaven") == ["┌─ Hartwell", "Newhaven"]
   expect unrelated(example(), "Newhaven") == ["Ashby"]

@@ -57,6 +57,23 @@ fn rows_toward(tree: Tree, direction: Direction) -> [family.Row] {
   }
 }
 
+test "a tree shows just the relatives within eight generations, and each link once" (
+  steps: List<Step>,
+  reforms: List<Reform>,
+  choice: u8,
+) {
+  kin = Kin.after(steps, reforms)
+  subject = Int(choice) % kin.parents.size
+  tree = Tree.of(kin.past, subject)
+  expect tree.subject() == subject
+  for direction in Direction.all {
+    rows = rows_toward(tree, direction)
+    shown = Set.of(rows.map(row => row.id)).keys().sorted()
+    expect shown == kin.relatives(subject, direction, generations: 8)
+    expect Set.of(rows.map(row => row.link)).size == rows.size
+  }
+}
+
 test "stepping to each … leads to all of a district's relatives, and to no others" (
   steps: List<Step>,
   reforms: List<Reform>,

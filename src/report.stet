@@ -10,19 +10,35 @@ pub table Order | title: Str       | next: Order {
   change        | "change"         | :name
 }
 
-// `overall` covers all the areas but the `incomplete_count` that lack a figure.
-pub data Report {
-  period: Period,
-  order: Order,
-  areas: List<Area>,
-  overall: Totals,
-  incomplete_count: Size,
+// `overall` covers all the areas but the `incomplete_count` that lack a figure. Only this module
+// can make or change a Report, so whatever shows one can rely on the claims.
+pub type Report {
+  pub readonly period: Period,
+  pub readonly order: Order,
+  pub readonly areas: List<Area>,
+  pub readonly overall: Totals,
+  pub readonly incomplete_count: Size,
 }
+  claim comparison.is_total_of_comparable(@overall, @areas)
+  claim @incomplete_count == @areas.count(area => not comparison.has_both_totals(area))
 
 pub fn Report.of(past: History, period: Period, order: Order = :name) -> Report {
+  claim result.period == period and result.order == order
+
+  // Sorting loses no area, repeats none and changes none.
+  claim is_permutation(result.areas, comparison.compare(past, period))
+
+  claim comparison.counts_each_once(result.areas, past, period)
+
   var compared = comparison.compare(past, period)
   compared = compared.sorted_by(area => text_search.fold(area.name))
   compared.sort_by(area => (area.totals() is none, rank(area, order)))
+  proof comparison.any_order_counts_each_once(
+    compared,
+    comparison.compare(past, period),
+    past,
+    period,
+  )
   Report {
     period,
     order,

@@ -9,7 +9,9 @@ pub type Count = Int where it >= 0
 pub data Figure { line: Size, year: Year, district: Label, count: Count? }
 
 // `measure` is the heading of the column that the counts came from.
-pub data Figures { measure: Text, rows: List<Figure> }
+pub type Figures { pub readonly measure: Text, pub readonly rows: List<Figure> }
+  // A code has one row in a year, so no figure can overwrite another.
+  claim @rows.all_distinct(row => (row.year, row.district.code))
 
 const label_headings = ["year", "code", "name"]
 
@@ -55,13 +57,17 @@ fn parse_count(row: Row, column: Size) -> Count? {
 }
 
 fn check_codes_are_unique(rows: [Figure]) {
+  claim if succeeds { rows.all_distinct(row => (row.year, row.district.code)) }
+
   var lines = Map<(Int, Text), Size>()
   for row in rows {
-    first_line = lines.get_or_insert((row.year, row.district.code), row.line)
-    if first_line != row.line {
+    key = (Int(row.year), copy row.district.code)
+    if lines.get(key) is some(first_line) {
       message = "code {row.district.code} already has a row for {row.year}, on line {first_line}"
       fail Mistake { line: row.line, message }
     }
+
+    lines[key] = row.line
   }
 }
 

@@ -24,10 +24,26 @@ fn Tally.of(rows: [Change]) -> Tally {
 
 fn mistake(row: Change, message: Str) -> Mistake { Mistake { line: row.line, message } }
 
+// Whether `row` only says that a district which takes part in `listed` lives on.
+pub spec fn continues(row: Change, listed: Change) -> Bool {
+  row.date == listed.date and row.from == row.to and (row.to == listed.from or row.to == listed.to)
+}
+
 // Returns the rows, and a row to itself for each district that takes part and lives on. So every
 // old district in the result ends, and every new one begins. `exists` says whether a district is
 // known to be there just before the reform.
 pub fn complete(rows: [Change], exists: fn(LabelKey) -> Bool) -> List<Change> {
+  // No row is lost, and none is added that would tie two districts together.
+  claim if succeeds {
+    every row in rows { result.has(row) }
+  }
+
+  claim if succeeds {
+    every row in result {
+      any listed in rows { row == listed or continues(row, listed) }
+    }
+  }
+
   listed = Tally.of(rows)
   var completed = copy rows, continued = Set<LabelKey>()
 

@@ -3,7 +3,7 @@
 // The list of changes doesn't say how much ground passed from one district to another, so any link
 // between the two years ties its ends together, and nothing else does.
 import graph
-import ./history { District, History, Id, Link }
+import ./history { District, History, Id, Link, is_there }
 import ./sheet { Year }
 
 pub data Period { earlier: Year, later: Year } where earlier < later
@@ -15,12 +15,6 @@ pub fn Period.between(one: Year, other: Year) -> Period? {
 
 // The earlier year's changes came before its figures, so they're left out.
 pub fn Period.includes(self, link: Link) -> Bool { @earlier < link.year <= @later }
-
-pub spec fn is_there(district: District, year: Year) -> Bool {
-  has_begun = not (district.began is some(first) and year < first)
-  has_ended = district.ended is some(last) and year >= last
-  has_begun and not has_ended
-}
 
 // Whether no ground passed into or out of these districts between the two years' figures.
 pub spec fn keeps_its_ground(members: [Id], links: [Link], period: Period) -> Bool {

@@ -1,8 +1,8 @@
 // Adds up each area's figures in two years.
 import text_search
-import ./areas { Period, is_there }
+import ./areas { Period }
 import ./figures { Count }
-import ./history { History, Id }
+import ./history { History, Id, is_there }
 import ./sheet { Year }
 
 // An area's districts in one year. `total` is none if any of them has no figure. There's always a

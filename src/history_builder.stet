@@ -1,0 +1,206 @@
+// Goes through the files in order of time, and makes the districts and links.
+part of history
+
+// `by_label` and `by_code` give the latest district to have each, which may have ended.
+type Builder {
+  districts: List<District> = [],
+  links: List<Link> = [],
+  by_label: Map<LabelKey, Id> = Map(),
+  by_code: Map<Text, Id> = Map(),
+}
+
+// What holds even partway through a reform.
+spec fn Builder.is_consistent(self) -> Bool {
+  links_are_dated(@districts, @links)
+    and links_are_filed(@districts, @links)
+    and lives_are_in_order(@districts)
+}
+
+spec fn Builder.is_sound(self) -> Bool { @is_consistent() and has_no_loose_ends(@districts) }
+
+// Whether there's no change after the year `changed` so far, and no figure after `counted`.
+spec fn Builder.has_reached(self, changed: Int, counted: Int) -> Bool {
+  every district in @districts {
+    not (district.began is some(first) and first > changed)
+      and not (district.ended is some(last) and last > changed)
+      and every year, _ in district.counts { year <= counted }
+  }
+}
+
+fn Builder.living(self, id: Id?) -> Id? {
+  if id is some(known) and @districts[known].ended is none { known } else { none }
+}
+
+fn Builder.add(edit self, label: Label, began: Year?) -> Id {
+  proved require @is_consistent()
+  claim @is_consistent() and @links == old @links
+  claim result == (old @districts).size
+  claim identical(@districts, old @districts + [District { label, began }])
+
+  id = @districts.size
+  @by_label[label.key()] = id
+  if @living(@by_code.get(label.code)) is none { @by_code[label.code] = id }
+  @districts.push(District { label, began })
+  id
+}
+
+// Returns the district that a row refers to, which is added if this is the first word of it.
+fn Builder.find_or_add(edit self, label: Label, line: Size) -> Id {
+  proved require @is_consistent()
+  claim if succeeds {
+    @is_consistent()
+      and @links == old @links
+      and result < @districts.size
+      and @districts[result].ended is none
+      and (identical(@districts, old @districts)
+        or identical(@districts, old @districts + [District { label }]))
+  }
+
+  id = @by_label.get(label.key()) else return @add(label, began: none)
+  if @districts[id].ended is some(year) {
+    advice = "if it lived on, list a change from it to itself, or else correct the date"
+    fail Mistake { line, message: "the changes say that {label.title()} ended in {year}: {advice}" }
+  }
+
+  id
+}
+
+fn Builder.add_figures(edit self, rows: [Figure], year: Year) {
+  proved require @is_sound() and @has_reached(year, year)
+  proved require every row in rows { row.year == year }
+  claim if succeeds { @is_sound() and @has_reached(year, year) }
+
+  for row in rows {
+    invariant @is_sound() and @has_reached(year, year)
+
+    @add_figure(row)
+  }
+}
+
+fn Builder.add_figure(edit self, figure: Figure) {
+  proved require @is_sound() and @has_reached(figure.year, figure.year)
+  claim if succeeds { @is_sound() and @has_reached(figure.year, figure.year) }
+
+  id = @find_or_add(figure.district, figure.line)
+  @by_code[figure.district.code] = id
+  if figure.count is some(count) { @districts[id].counts[figure.year] = count }
+}
+
+// `rows` are in order of date.
+fn Builder.add_changes(edit self, rows: [Change], year: Year) {
+  proved require @is_sound() and @has_reached(year, year - 1)
+  claim if succeeds { @is_sound() and @has_reached(year, year - 1) }
+
+  for _, same_date in rows.group_by(row => row.date) {
+    invariant @is_sound() and @has_reached(year, year - 1)
+
+    @apply_reform(same_date, year)
+  }
+}
+
+// All the old districts end before any new one begins, so that codes can be swapped or passed on.
+fn Builder.apply_reform(edit self, listed: [Change], year: Year) {
+  proved require @is_sound() and @has_reached(year, year - 1)
+  claim if succeeds { @is_sound() and @has_reached(year, year - 1) }
+
+  rows = reform.complete(listed, key => @living(@by_label.get(key)) is not none)
+  sources = @end_sources(rows, year)
+  var begun = Map<LabelKey, Id>()
+  spec first_heir = @districts.size
+  for index, row in rows {
+    invariant @is_consistent() and @has_reached(year, year - 1) and first_heir <= @districts.size
+    invariant every id in sources { id < first_heir and @districts[id].ended == year }
+    invariant every _, id in begun {
+      first_heir <= id < @districts.size and @districts[id].began == year
+    }
+
+    invariant @awaits_only(sources[index..])
+
+    key = row.to.key()
+    if not begun.has(key) { begun[key] = @begin(row, year) }
+    @add_link(Link { from: sources[index], to: begun[key], year, kind: row.kind })
+  }
+}
+
+// Whether the only loose ends are `sources`, which have yet to get their successors.
+spec fn Builder.awaits_only(self, sources: [Id]) -> Bool {
+  every id, district in @districts {
+    (district.began is none or district.origins.size > 0)
+      and (district.ended is none or district.fates.size > 0 or sources.has(id))
+  }
+}
+
+// Ends each row's old district, and returns those in the rows' order.
+fn Builder.end_sources(edit self, rows: [Change], year: Year) -> List<Id> {
+  proved require @is_sound() and @has_reached(year, year - 1)
+  claim if succeeds {
+    @is_consistent()
+      and @has_reached(year, year - 1)
+      and @awaits_only(result)
+      and result.size == rows.size
+      and every id in result { id < @districts.size and @districts[id].ended == year }
+  }
+
+  var sources = List<Id>()
+  for index, row in rows {
+    invariant @is_sound() and @has_reached(year, year - 1) and sources.size == index
+    invariant every id in sources { id < @districts.size and @districts[id].ended is none }
+
+    sources.push(@find_or_add(row.from, row.line))
+  }
+
+  for index, source in sources {
+    invariant @is_consistent() and @has_reached(year, year - 1) and @awaits_only(sources)
+    invariant every id in sources {
+      id < @districts.size and (@districts[id].ended is none or @districts[id].ended == year)
+    }
+
+    invariant every id in sources[..index] { @districts[id].ended == year }
+
+    @districts[source].ended = year
+  }
+
+  sources
+}
+
+// If the code is still in use, we can't tell whether its holder's ground is part of the new
+// district.
+fn Builder.begin(edit self, row: Change, year: Year) -> Id {
+  proved require @is_consistent()
+  claim if succeeds {
+    @is_consistent()
+      and @links == old @links
+      and result == (old @districts).size
+      and identical(@districts, old @districts + [District { label: row.to, began: year }])
+  }
+
+  holder = @living(@by_code.get(row.to.code)) else @living(@by_label.get(row.to.key()))
+  if holder is some(id) {
+    title = @districts[id].label.title()
+    message = "code {row.to.code} still belongs to {title}: list what became of that district"
+    fail Mistake { line: row.line, message }
+  }
+
+  @add(row.to, began: year)
+}
+
+fn Builder.add_link(edit self, link: Link) {
+  proved require @is_consistent() and links_are_dated(@districts, [link])
+  claim @is_consistent() and @links == old @links + [link]
+  claim @districts.size == (old @districts).size
+  claim every id, district in @districts {
+    identical(district, District {
+      ..(old @districts)[id],
+      origins: district.origins,
+      fates: district.fates,
+    })
+      and district.origins.size
+        == (old @districts)[id].origins.size + (if id == link.to { 1 } else { 0 })
+      and district.fates.size
+        == (old @districts)[id].fates.size + (if id == link.from { 1 } else { 0 })
+  }
+
+  @links.push(link)
+  @districts[link.from].fates.push(link)
+  @districts[link.to].origins.push(link)
+}

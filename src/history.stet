@@ -8,7 +8,7 @@ part history_builder
 import ./changes { Change, Kind }
 import ./figures { Count, Figure, Figures }
 import ./reform
-import ./sheet { Label, LabelKey, Mistake, Year }
+import ./sheet { Label, LabelKey, Mistake, Year, is_key_of, is_same }
 
 // A position in `History.districts`.
 pub type Id = Size
@@ -72,6 +72,17 @@ pub spec fn lives_are_in_order(districts: [District]) -> Bool {
   }
 }
 
+// Whether districts that have the same code and name came one after another.
+pub spec fn namesakes_take_turns(districts: [District]) -> Bool {
+  every id, later in districts {
+    every earlier in districts[..id] {
+      if is_same(earlier.label, later.label) {
+        earlier.ended is some(last) and later.began is some(first) and last <= first
+      }
+    }
+  }
+}
+
 // `years` are those that have figures. They and the links are in order of time.
 pub type History {
   pub readonly measure: Text,
@@ -83,11 +94,42 @@ pub type History {
   claim links_are_filed(@districts, @links)
   claim has_no_loose_ends(@districts)
   claim lives_are_in_order(@districts)
+  claim namesakes_take_turns(@districts)
 
 // The files disagree, and this says which one's line shows it.
 pub type Conflict = in_figures(Mistake) | in_changes(Mistake)
 
+// Whether the district has the row's code and name, was there in its year, and has its count for
+// that year, or none if the row's is blank.
+pub spec fn holds(district: District, row: Figure) -> Bool {
+  is_same(district.label, row.district)
+    and is_there(district, row.year)
+    and district.counts.get(row.year) == row.count
+}
+
+pub spec fn loses_no_figure(districts: [District], rows: [Figure]) -> Bool {
+  every row in rows {
+    any district in districts { holds(district, row) }
+  }
+}
+
+pub spec fn invents_no_figure(districts: [District], rows: [Figure]) -> Bool {
+  every district in districts {
+    every year, _ in district.counts {
+      any row in rows { row.year == year and holds(district, row) }
+    }
+  }
+}
+
 pub fn build(loaded: Figures, listed: [Change]) -> History {
+  claim if succeeds { loses_no_figure(result.districts, loaded.rows) }
+  claim if succeeds { invents_no_figure(result.districts, loaded.rows) }
+  claim if succeeds {
+    every year: Year {
+      result.years.has(year) == loaded.rows.any(row => row.year == year)
+    }
+  }
+
   figures_by_year = loaded.rows.group_by(row => row.year)
   changes_by_year = listed.sorted_by(row => row.date).group_by(row => row.year())
 
@@ -100,6 +142,9 @@ pub fn build(loaded: Figures, listed: [Change]) -> History {
   for at, year in all_years {
     invariant builder.is_sound()
     invariant if at < all_years.size { builder.has_reached(all_years[at], all_years[at] - 1) }
+    invariant every row: Figure {
+      builder.figures.has(row) == (loaded.rows.has(row) and all_years[..at].has(row.year))
+    }
 
     if changes_by_year.get(year) is some(rows) {
       builder.add_changes(rows, year) catch e { fail Conflict.in_changes(e) }
@@ -110,6 +155,12 @@ pub fn build(loaded: Figures, listed: [Change]) -> History {
     }
   }
 
+  prove every row in loaded.rows { all_years.has(row.year) }
+  prove every row in loaded.rows { builder.figures.has(row) }
+  prove every row in builder.figures { loaded.rows.has(row) }
   years = figures_by_year.keys().sorted()
+  prove every year: Year { years.has(year) == figures_by_year.has(year) }
+  prove every row in loaded.rows { figures_by_year.has(row.year) }
+  prove every year, rows in figures_by_year { loaded.rows.has(rows[0]) and rows[0].year == year }
   History { measure: loaded.measure, years, districts: builder.districts, links: builder.links }
 }

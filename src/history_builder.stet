@@ -1,12 +1,14 @@
 // Goes through the files in order of time, and makes the districts and links.
 part of history
 
-// `by_label` and `by_code` give the latest district to have each, which may have ended.
+// `by_label` and `by_code` give the latest district to have each, which may have ended. `figures`
+// has the rows that have been added so far.
 type Builder {
   districts: List<District> = [],
   links: List<Link> = [],
   by_label: Map<LabelKey, Id> = Map(),
   by_code: Map<Text, Id> = Map(),
+  figures: ProofOnly<List<Figure>> = proof_only([]),
 }
 
 // What holds even partway through a reform.
@@ -14,12 +16,24 @@ spec fn Builder.is_consistent(self) -> Bool {
   links_are_dated(@districts, @links)
     and links_are_filed(@districts, @links)
     and lives_are_in_order(@districts)
+    and namesakes_take_turns(@districts)
+    and finds_latest(@by_label, @districts)
+    and loses_no_figure(@districts, @figures)
+    and invents_no_figure(@districts, @figures)
+}
+
+spec fn finds_latest(by_label: Map<LabelKey, Id>, districts: [District]) -> Bool {
+  (every key, id in by_label { id < districts.size and is_key_of(key, districts[id].label) })
+    and every id, district in districts {
+      any key, latest in by_label { is_key_of(key, district.label) and id <= latest }
+    }
 }
 
 spec fn Builder.is_sound(self) -> Bool { @is_consistent() and has_no_loose_ends(@districts) }
 
 // Whether there's no change after the year `changed` so far, and no figure after `counted`.
 spec fn Builder.has_reached(self, changed: Int, counted: Int) -> Bool {
+  if not (every row in @figures { row.year <= counted }) { return false }
   every district in @districts {
     not (district.began is some(first) and first > changed)
       and not (district.ended is some(last) and last > changed)
@@ -33,7 +47,13 @@ fn Builder.living(self, id: Id?) -> Id? {
 
 fn Builder.add(edit self, label: Label, began: Year?) -> Id {
   proved require @is_consistent()
-  claim @is_consistent() and @links == old @links
+  proved require every other in @districts {
+    if is_same(other.label, label) {
+      other.ended is some(last) and began is some(first) and last <= first
+    }
+  }
+
+  claim @is_consistent() and @links == old @links and @figures == old @figures
   claim result == (old @districts).size
   claim identical(@districts, old @districts + [District { label, began }])
 
@@ -50,8 +70,10 @@ fn Builder.find_or_add(edit self, label: Label, line: Size) -> Id {
   claim if succeeds {
     @is_consistent()
       and @links == old @links
+      and @figures == old @figures
       and result < @districts.size
       and @districts[result].ended is none
+      and is_same(@districts[result].label, label)
       and (identical(@districts, old @districts)
         or identical(@districts, old @districts + [District { label }]))
   }
@@ -65,13 +87,22 @@ fn Builder.find_or_add(edit self, label: Label, line: Size) -> Id {
   id
 }
 
+spec fn agree(row: Figure, other: Figure) -> Bool {
+  row.year != other.year or row.district.code != other.district.code or row.count == other.count
+}
+
 fn Builder.add_figures(edit self, rows: [Figure], year: Year) {
   proved require @is_sound() and @has_reached(year, year)
   proved require every row in rows { row.year == year }
-  claim if succeeds { @is_sound() and @has_reached(year, year) }
+  proved require every row in rows {
+    every other in @figures + rows { agree(row, other) }
+  }
 
-  for row in rows {
-    invariant @is_sound() and @has_reached(year, year)
+  claim if succeeds { @is_sound() and @has_reached(year, year) }
+  claim if succeeds { @figures == old @figures + rows }
+
+  for index, row in rows {
+    invariant @is_sound() and @has_reached(year, year) and @figures == old @figures + rows[..index]
 
     @add_figure(row)
   }
@@ -79,17 +110,23 @@ fn Builder.add_figures(edit self, rows: [Figure], year: Year) {
 
 fn Builder.add_figure(edit self, figure: Figure) {
   proved require @is_sound() and @has_reached(figure.year, figure.year)
+  proved require every other in @figures { agree(figure, other) }
   claim if succeeds { @is_sound() and @has_reached(figure.year, figure.year) }
+  claim if succeeds { @figures == old @figures + [figure] }
 
   id = @find_or_add(figure.district, figure.line)
   @by_code[figure.district.code] = id
   if figure.count is some(count) { @districts[id].counts[figure.year] = count }
+  @figures = proof_only(@figures + [figure])
+  prove holds(@districts[id], figure)
 }
 
 // `rows` are in order of date.
 fn Builder.add_changes(edit self, rows: [Change], year: Year) {
   proved require @is_sound() and @has_reached(year, year - 1)
-  claim if succeeds { @is_sound() and @has_reached(year, year - 1) }
+  claim if succeeds {
+    @is_sound() and @has_reached(year, year - 1) and @figures == old @figures
+  }
 
   for _, same_date in rows.group_by(row => row.date) {
     invariant @is_sound() and @has_reached(year, year - 1)
@@ -101,7 +138,9 @@ fn Builder.add_changes(edit self, rows: [Change], year: Year) {
 // All the old districts end before any new one begins, so that codes can be swapped or passed on.
 fn Builder.apply_reform(edit self, listed: [Change], year: Year) {
   proved require @is_sound() and @has_reached(year, year - 1)
-  claim if succeeds { @is_sound() and @has_reached(year, year - 1) }
+  claim if succeeds {
+    @is_sound() and @has_reached(year, year - 1) and @figures == old @figures
+  }
 
   rows = reform.complete(listed, key => @living(@by_label.get(key)) is not none)
   sources = @end_sources(rows, year)
@@ -137,6 +176,7 @@ fn Builder.end_sources(edit self, rows: [Change], year: Year) -> List<Id> {
     @is_consistent()
       and @has_reached(year, year - 1)
       and @awaits_only(result)
+      and @figures == old @figures
       and result.size == rows.size
       and every id in result { id < @districts.size and @districts[id].ended == year }
   }
@@ -166,10 +206,11 @@ fn Builder.end_sources(edit self, rows: [Change], year: Year) -> List<Id> {
 // If the code is still in use, we can't tell whether its holder's ground is part of the new
 // district.
 fn Builder.begin(edit self, row: Change, year: Year) -> Id {
-  proved require @is_consistent()
+  proved require @is_consistent() and @has_reached(year, year - 1)
   claim if succeeds {
     @is_consistent()
       and @links == old @links
+      and @figures == old @figures
       and result == (old @districts).size
       and identical(@districts, old @districts + [District { label: row.to, began: year }])
   }
@@ -186,7 +227,7 @@ fn Builder.begin(edit self, row: Change, year: Year) -> Id {
 
 fn Builder.add_link(edit self, link: Link) {
   proved require @is_consistent() and links_are_dated(@districts, [link])
-  claim @is_consistent() and @links == old @links + [link]
+  claim @is_consistent() and @links == old @links + [link] and @figures == old @figures
   claim @districts.size == (old @districts).size
   claim every id, district in @districts {
     identical(district, District {

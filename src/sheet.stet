@@ -16,7 +16,18 @@ pub data Label { code: Text, name: Text }
 // reused.
 pub data LabelKey { code: Text, folded_name: Text }
 
+pub spec fn is_key_of(key: LabelKey, label: Label) -> Bool {
+  key.code == label.code and key.folded_name == text_search.fold(label.name)
+}
+
+// What the claims mean by "the same code and name".
+pub spec fn is_same(label: Label, other: Label) -> Bool {
+  label.code == other.code and text_search.fold(label.name) == text_search.fold(other.name)
+}
+
 pub fn Label.key(self) -> LabelKey {
+  claim is_key_of(result, self)
+
   LabelKey { code: @code, folded_name: text_search.fold(@name) }
 }
 

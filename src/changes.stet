@@ -11,6 +11,7 @@ pub table Kind | verb: Str {
 
 // Only the year of `date` is compared with the figures. The rest puts one year's changes in order.
 pub data Change { line: Size, date: Date, kind: Kind, from: Label, to: Label }
+  where Year.of(date.year) is not none
 
 pub fn Change.year(self) -> Year { Year(@date.year) }
 

@@ -121,6 +121,25 @@ pub spec fn invents_no_figure(districts: [District], rows: [Figure]) -> Bool {
   }
 }
 
+// Whether the link is the row's change, from its old district to its new one, in its year.
+pub spec fn records(link: Link, row: Change, districts: [District]) -> Bool {
+  link.year == row.date.year
+    and link.kind == row.kind
+    and districts.get(link.from) is some(from)
+    and is_same(from.label, row.from)
+    and districts.get(link.to) is some(to)
+    and is_same(to.label, row.to)
+}
+
+// Whether the link only carries on one of the row's two districts, under the same code and name.
+pub spec fn carries_on(link: Link, row: Change, districts: [District]) -> Bool {
+  link.year == row.date.year
+    and districts.get(link.from) is some(from)
+    and districts.get(link.to) is some(to)
+    and is_same(from.label, to.label)
+    and (is_same(to.label, row.from) or is_same(to.label, row.to))
+}
+
 pub fn build(loaded: Figures, listed: [Change]) -> History {
   claim if succeeds { loses_no_figure(result.districts, loaded.rows) }
   claim if succeeds { invents_no_figure(result.districts, loaded.rows) }
@@ -130,8 +149,24 @@ pub fn build(loaded: Figures, listed: [Change]) -> History {
     }
   }
 
+  // Each listed change is a link.
+  claim if succeeds {
+    every row in listed {
+      any link in result.links { records(link, row, result.districts) }
+    }
+  }
+
+  // Nothing else ties two districts together, and least of all a code that they share.
+  claim if succeeds {
+    every link in result.links {
+      any row in listed {
+        records(link, row, result.districts) or carries_on(link, row, result.districts)
+      }
+    }
+  }
+
   figures_by_year = loaded.rows.group_by(row => row.year)
-  changes_by_year = listed.sorted_by(row => row.date).group_by(row => row.year())
+  changes_by_year = by_year(listed)
 
   var builder = Builder {}
   all_years = Set.of(figures_by_year.keys() + changes_by_year.keys()).keys().sorted()
@@ -146,8 +181,15 @@ pub fn build(loaded: Figures, listed: [Change]) -> History {
       builder.figures.has(row) == (loaded.rows.has(row) and all_years[..at].has(row.year))
     }
 
+    invariant every row in listed {
+      if all_years[..at].has(row.date.year) { builder.changes.has(row) }
+    }
+
+    invariant every row in builder.changes { reform.follows_from(row, listed) }
+
     if changes_by_year.get(year) is some(rows) {
       builder.add_changes(rows, year) catch e { fail Conflict.in_changes(e) }
+      prove every row in builder.changes { reform.follows_from(row, listed) }
     }
 
     if figures_by_year.get(year) is some(rows) {
@@ -158,9 +200,25 @@ pub fn build(loaded: Figures, listed: [Change]) -> History {
   prove every row in loaded.rows { all_years.has(row.year) }
   prove every row in loaded.rows { builder.figures.has(row) }
   prove every row in builder.figures { loaded.rows.has(row) }
+  prove every row in listed { all_years.has(row.date.year) }
+  prove every row in listed { builder.changes.has(row) }
+  prove every at, row in builder.changes { records(builder.links[at], row, builder.districts) }
   years = figures_by_year.keys().sorted()
   prove every year: Year { years.has(year) == figures_by_year.has(year) }
   prove every row in loaded.rows { figures_by_year.has(row.year) }
   prove every year, rows in figures_by_year { loaded.rows.has(rows[0]) and rows[0].year == year }
   History { measure: loaded.measure, years, districts: builder.districts, links: builder.links }
+}
+
+// Each year's changes are in order of date.
+fn by_year(listed: [Change]) -> Map<Year, List<Change>> {
+  claim every row in listed { result.get(row.date.year) is some(rows) and rows.has(row) }
+  claim every year, rows in result {
+    every row in rows { listed.has(row) and row.date.year == year }
+  }
+
+  sorted = listed.sorted_by(row => row.date)
+  prove every row in listed { sorted.has(row) }
+  prove every row in sorted { listed.has(row) }
+  sorted.group_by(row => row.year())
 }

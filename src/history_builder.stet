@@ -2,13 +2,14 @@
 part of history
 
 // `by_label` and `by_code` give the latest district to have each, which may have ended. `figures`
-// has the rows that have been added so far.
+// has the rows that have been added so far, and `changes` the row that each link was made from.
 type Builder {
   districts: List<District> = [],
   links: List<Link> = [],
   by_label: Map<LabelKey, Id> = Map(),
   by_code: Map<Text, Id> = Map(),
   figures: ProofOnly<List<Figure>> = proof_only([]),
+  changes: ProofOnly<List<Change>> = proof_only([]),
 }
 
 // What holds even partway through a reform.
@@ -20,6 +21,8 @@ spec fn Builder.is_consistent(self) -> Bool {
     and finds_latest(@by_label, @districts)
     and loses_no_figure(@districts, @figures)
     and invents_no_figure(@districts, @figures)
+    and @changes.size == @links.size
+    and every index, link in @links { records(link, @changes[index], @districts) }
 }
 
 spec fn finds_latest(by_label: Map<LabelKey, Id>, districts: [District]) -> Bool {
@@ -27,6 +30,17 @@ spec fn finds_latest(by_label: Map<LabelKey, Id>, districts: [District]) -> Bool
     and every id, district in districts {
       any key, latest in by_label { is_key_of(key, district.label) and id <= latest }
     }
+}
+
+spec fn Builder.has_same_rows(self, other: Builder) -> Bool {
+  @figures == other.figures and @changes == other.changes
+}
+
+// Whether this has the changes that `before` has, and `rows`, and only what follows from those.
+spec fn Builder.adds_changes(self, before: Builder, rows: [Change]) -> Bool {
+  @figures == before.figures
+    and (every row in before.changes + rows { @changes.has(row) })
+    and every row in @changes { before.changes.has(row) or reform.follows_from(row, rows) }
 }
 
 spec fn Builder.is_sound(self) -> Bool { @is_consistent() and has_no_loose_ends(@districts) }
@@ -53,7 +67,7 @@ fn Builder.add(edit self, label: Label, began: Year?) -> Id {
     }
   }
 
-  claim @is_consistent() and @links == old @links and @figures == old @figures
+  claim @is_consistent() and @has_same_rows(old self)
   claim result == (old @districts).size
   claim identical(@districts, old @districts + [District { label, began }])
 
@@ -69,8 +83,7 @@ fn Builder.find_or_add(edit self, label: Label, line: Size) -> Id {
   proved require @is_consistent()
   claim if succeeds {
     @is_consistent()
-      and @links == old @links
-      and @figures == old @figures
+      and @has_same_rows(old self)
       and result < @districts.size
       and @districts[result].ended is none
       and is_same(@districts[result].label, label)
@@ -99,7 +112,7 @@ fn Builder.add_figures(edit self, rows: [Figure], year: Year) {
   }
 
   claim if succeeds { @is_sound() and @has_reached(year, year) }
-  claim if succeeds { @figures == old @figures + rows }
+  claim if succeeds { @figures == old @figures + rows and @changes == old @changes }
 
   for index, row in rows {
     invariant @is_sound() and @has_reached(year, year) and @figures == old @figures + rows[..index]
@@ -112,7 +125,9 @@ fn Builder.add_figure(edit self, figure: Figure) {
   proved require @is_sound() and @has_reached(figure.year, figure.year)
   proved require every other in @figures { agree(figure, other) }
   claim if succeeds { @is_sound() and @has_reached(figure.year, figure.year) }
-  claim if succeeds { @figures == old @figures + [figure] }
+  claim if succeeds {
+    @figures == old @figures + [figure] and @changes == old @changes
+  }
 
   id = @find_or_add(figure.district, figure.line)
   @by_code[figure.district.code] = id
@@ -124,12 +139,16 @@ fn Builder.add_figure(edit self, figure: Figure) {
 // `rows` are in order of date.
 fn Builder.add_changes(edit self, rows: [Change], year: Year) {
   proved require @is_sound() and @has_reached(year, year - 1)
-  claim if succeeds {
-    @is_sound() and @has_reached(year, year - 1) and @figures == old @figures
-  }
+  proved require every row in rows { row.date.year == year }
+  claim if succeeds { @is_sound() and @has_reached(year, year - 1) }
+  claim if succeeds { @adds_changes(old self, rows) }
 
-  for _, same_date in rows.group_by(row => row.date) {
-    invariant @is_sound() and @has_reached(year, year - 1)
+  by_date = rows.group_by(row => row.date)
+  for _, same_date in by_date {
+    invariant @is_sound() and @has_reached(year, year - 1) and @figures == old @figures
+    invariant every row in old @changes { @changes.has(row) }
+    invariant every row in rows { _rest.has(row.date) or @changes.has(row) }
+    invariant every row in @changes { (old @changes).has(row) or reform.follows_from(row, rows) }
 
     @apply_reform(same_date, year)
   }
@@ -138,9 +157,9 @@ fn Builder.add_changes(edit self, rows: [Change], year: Year) {
 // All the old districts end before any new one begins, so that codes can be swapped or passed on.
 fn Builder.apply_reform(edit self, listed: [Change], year: Year) {
   proved require @is_sound() and @has_reached(year, year - 1)
-  claim if succeeds {
-    @is_sound() and @has_reached(year, year - 1) and @figures == old @figures
-  }
+  proved require every row in listed { row.date.year == year }
+  claim if succeeds { @is_sound() and @has_reached(year, year - 1) }
+  claim if succeeds { @adds_changes(old self, listed) }
 
   rows = reform.complete(listed, key => @living(@by_label.get(key)) is not none)
   sources = @end_sources(rows, year)
@@ -148,16 +167,24 @@ fn Builder.apply_reform(edit self, listed: [Change], year: Year) {
   spec first_heir = @districts.size
   for index, row in rows {
     invariant @is_consistent() and @has_reached(year, year - 1) and first_heir <= @districts.size
-    invariant every id in sources { id < first_heir and @districts[id].ended == year }
-    invariant every _, id in begun {
-      first_heir <= id < @districts.size and @districts[id].began == year
+    invariant @figures == old @figures and @changes == old @changes + rows[..index]
+    invariant every at, id in sources {
+      id < first_heir
+        and @districts[id].ended == year
+        and is_same(@districts[id].label, rows[at].from)
+    }
+
+    invariant every key, id in begun {
+      first_heir <= id < @districts.size
+        and @districts[id].began == year
+        and is_key_of(key, @districts[id].label)
     }
 
     invariant @awaits_only(sources[index..])
 
     key = row.to.key()
     if not begun.has(key) { begun[key] = @begin(row, year) }
-    @add_link(Link { from: sources[index], to: begun[key], year, kind: row.kind })
+    @add_link(Link { from: sources[index], to: begun[key], year, kind: row.kind }, proof_only(row))
   }
 }
 
@@ -176,23 +203,33 @@ fn Builder.end_sources(edit self, rows: [Change], year: Year) -> List<Id> {
     @is_consistent()
       and @has_reached(year, year - 1)
       and @awaits_only(result)
-      and @figures == old @figures
+      and @has_same_rows(old self)
       and result.size == rows.size
-      and every id in result { id < @districts.size and @districts[id].ended == year }
+      and every index, id in result {
+        id < @districts.size
+          and @districts[id].ended == year
+          and is_same(@districts[id].label, rows[index].from)
+      }
   }
 
   var sources = List<Id>()
   for index, row in rows {
     invariant @is_sound() and @has_reached(year, year - 1) and sources.size == index
-    invariant every id in sources { id < @districts.size and @districts[id].ended is none }
+    invariant every at, id in sources {
+      id < @districts.size
+        and @districts[id].ended is none
+        and is_same(@districts[id].label, rows[at].from)
+    }
 
     sources.push(@find_or_add(row.from, row.line))
   }
 
   for index, source in sources {
     invariant @is_consistent() and @has_reached(year, year - 1) and @awaits_only(sources)
-    invariant every id in sources {
-      id < @districts.size and (@districts[id].ended is none or @districts[id].ended == year)
+    invariant every at, id in sources {
+      id < @districts.size
+        and (@districts[id].ended is none or @districts[id].ended == year)
+        and is_same(@districts[id].label, rows[at].from)
     }
 
     invariant every id in sources[..index] { @districts[id].ended == year }
@@ -209,8 +246,7 @@ fn Builder.begin(edit self, row: Change, year: Year) -> Id {
   proved require @is_consistent() and @has_reached(year, year - 1)
   claim if succeeds {
     @is_consistent()
-      and @links == old @links
-      and @figures == old @figures
+      and @has_same_rows(old self)
       and result == (old @districts).size
       and identical(@districts, old @districts + [District { label: row.to, began: year }])
   }
@@ -225,9 +261,11 @@ fn Builder.begin(edit self, row: Change, year: Year) -> Id {
   @add(row.to, began: year)
 }
 
-fn Builder.add_link(edit self, link: Link) {
-  proved require @is_consistent() and links_are_dated(@districts, [link])
-  claim @is_consistent() and @links == old @links + [link] and @figures == old @figures
+fn Builder.add_link(edit self, link: Link, row: ProofOnly<Change>) {
+  proved require @is_consistent()
+    and links_are_dated(@districts, [link])
+    and records(link, row, @districts)
+  claim @is_consistent() and @changes == old @changes + [row] and @figures == old @figures
   claim @districts.size == (old @districts).size
   claim every id, district in @districts {
     identical(district, District {
@@ -242,6 +280,7 @@ fn Builder.add_link(edit self, link: Link) {
   }
 
   @links.push(link)
+  @changes = proof_only(@changes + [row])
   @districts[link.from].fates.push(link)
   @districts[link.to].origins.push(link)
 }

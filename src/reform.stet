@@ -24,9 +24,14 @@ fn Tally.of(rows: [Change]) -> Tally {
 
 fn mistake(row: Change, message: Str) -> Mistake { Mistake { line: row.line, message } }
 
-// Whether `row` only says that a district which takes part in `listed` lives on.
-pub spec fn continues(row: Change, listed: Change) -> Bool {
-  row.date == listed.date and row.from == row.to and (row.to == listed.from or row.to == listed.to)
+// Whether `row` is listed, or only says that a district which takes part in one lives on.
+pub spec fn follows_from(row: Change, listed: [Change]) -> Bool {
+  any other in listed {
+    row == other
+      or (row.date == other.date
+        and row.from == row.to
+        and (row.to == other.from or row.to == other.to))
+  }
 }
 
 // Returns the rows, and a row to itself for each district that takes part and lives on. So every
@@ -39,9 +44,7 @@ pub fn complete(rows: [Change], exists: fn(LabelKey) -> Bool) -> List<Change> {
   }
 
   claim if succeeds {
-    every row in result {
-      any listed in rows { row == listed or continues(row, listed) }
-    }
+    every row in result { follows_from(row, rows) }
   }
 
   listed = Tally.of(rows)

@@ -2,6 +2,8 @@
 //
 // The list of changes doesn't say how much ground passed from one district to another, so any link
 // between the two years ties its ends together, and nothing else does.
+part proofs/areas
+
 import graph
 import ./history { District, History, Id, Link, is_there }
 import ./sheet { Year }
@@ -25,6 +27,37 @@ pub spec fn keeps_its_ground(members: [Id], links: [Link], period: Period) -> Bo
   }
 }
 
+pub spec fn has_district_in(members: [Id], past: History, year: Year) -> Bool {
+  any id in members {
+    past.districts.get(id) is some(district) and is_there(district, year)
+  }
+}
+
+// Whether a plot could have passed along these links, one after another.
+pub spec fn is_route(route: [Link], past: History) -> Bool {
+  route.size > 0
+    and (every link in route { past.links.has(link) })
+    and every step in 1..route.size { route[step - 1].to == route[step].from }
+}
+
+// No plot of ground is counted in one area in the earlier year, and in another in the later.
+pub proof fn ground_stays_in_its_area(past: History, period: Period, route: [Link]) {
+  require is_route(route, past)
+  require is_there(past.districts[route[0].from], period.earlier)
+  require is_there(past.districts[route[route.size - 1].to], period.later)
+  claim every area in group(past, period) {
+    area.has(route[0].from) == area.has(route[route.size - 1].to)
+  }
+
+  prove every area: List<Id> {
+    if keeps_its_ground(area, past.links, period) {
+      area.has(route[0].from) == area.has(route[route.size - 1].to)
+    }
+  } by {
+    route_stays_inside(area, past, period, route)
+  }
+}
+
 // Returns the members of each area, which include the districts that came and went between the
 // two years.
 pub fn group(past: History, period: Period) -> List<List<Id>> {
@@ -41,6 +74,11 @@ pub fn group(past: History, period: Period) -> List<List<Id>> {
 
   // Each area covers the same ground in both years.
   claim every area in result { keeps_its_ground(area, past.links, period) }
+
+  // So it has a district in both.
+  claim every area in result {
+    has_district_in(area, past, period.earlier) and has_district_in(area, past, period.later)
+  }
 
   // No area could be smaller, since any set of districts that keeps its ground has all or none of
   // it.
@@ -66,6 +104,24 @@ pub fn group(past: History, period: Period) -> List<List<Id>> {
     }
 
     if members.any(id => period.has_at_either_end(past.districts[id])) { found.push(members) }
+  }
+
+  prove every area in found { keeps_its_ground(area, past.links, period) }
+  prove every area in found {
+    any id in area {
+      is_there(past.districts[id], period.earlier) or is_there(past.districts[id], period.later)
+    }
+  }
+
+  prove every area in found {
+    every id in area {
+      if spans(past.districts[id], period) {
+        has_district_in(area, past, period.earlier) and has_district_in(area, past, period.later)
+      }
+    }
+  } by {
+    reaches_back(area, past, period, id)
+    reaches_forward(area, past, period, id)
   }
 
   found

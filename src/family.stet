@@ -37,7 +37,54 @@ pub data Tree { rows: List<Row>, subject_row: Size } where subject_row < rows.si
 
 pub fn Tree.subject(self) -> Id { @rows[@subject_row].id }
 
+// Whether ground passed straight between the two, in this direction from `id`.
+pub spec fn joins(link: Link, id: Id, relative: Id, direction: Direction) -> Bool {
+  match direction {
+    :back => link.to == id and link.from == relative
+    :forward => link.from == id and link.to == relative
+  }
+}
+
+pub spec fn shows_relatives(rows: [Row], past: History, id: Id, direction: Direction) -> Bool {
+  every link in past.links {
+    match direction {
+      :back => link.to != id or any row in rows { row.id == link.from }
+      :forward => link.from != id or any row in rows { row.id == link.to }
+    }
+  }
+}
+
+// Whether the rows have the subject's own relatives, and each one's in turn unless it's marked as
+// going on. So stepping to the marked ones leads to all the rest.
+pub spec fn leads_to_all(rows: [Row], past: History, subject: Id, direction: Direction) -> Bool {
+  shows_relatives(rows, past, subject, direction) and every row in rows {
+    row.has_more or shows_relatives(rows, past, row.id, direction)
+  }
+}
+
+// Whether each row is joined by its link to the subject or to another row. Links only lead to newer
+// districts, so each such chain ends at the subject.
+pub spec fn has_no_strangers(
+  rows: [Row],
+  past: History,
+  subject: Id,
+  direction: Direction,
+) -> Bool {
+  every row in rows {
+    row.link is some(link)
+      and past.links.has(link)
+      and (joins(link, subject, row.id, direction)
+        or any other in rows { joins(link, other.id, row.id, direction) })
+  }
+}
+
 pub fn Tree.of(past: History, subject: Id) -> Tree {
+  claim result.subject() == subject
+  claim leads_to_all(result.rows[..result.subject_row], past, subject, :back)
+  claim leads_to_all(result.rows[result.subject_row + 1..], past, subject, :forward)
+  claim has_no_strangers(result.rows[..result.subject_row], past, subject, :back)
+  claim has_no_strangers(result.rows[result.subject_row + 1..], past, subject, :forward)
+
   above = branches(past, subject, :back).reversed()
   Tree {
     subject_row: above.size,
@@ -74,18 +121,45 @@ fn nearest_generations(past: History, subject: Id, direction: Direction) -> Map<
 
 // The rows are in order outward from the subject.
 fn branches(past: History, subject: Id, direction: Direction) -> List<Row> {
+  claim leads_to_all(result, past, subject, direction)
+  claim has_no_strangers(result, past, subject, direction)
+
   var walk = Walk { direction, nearest: nearest_generations(past, subject, direction) }
   walk.add_relatives(past, subject, "", 1)
   walk.rows
 }
 
 fn Walk.add_relatives(edit self, past: History, parent: Id, indent: Str, generation: Int) {
+  claim @direction == old @direction and (old @rows).is_prefix_of(@rows)
+  claim leads_to_all(@rows[(old @rows).size..], past, parent, @direction)
+  claim has_no_strangers(@rows[(old @rows).size..], past, parent, @direction)
+
   direction = @direction
   var links = copy direction.links(past.districts[parent])
 
   // The rows above the subject are turned over, and should still read in the file's order.
   if direction is :back { links.reverse() }
+  prove every link in past.links {
+    if joins(link, parent, direction.far_end(link), direction) { links.has(link) }
+  }
+
+  prove every link in links {
+    past.links.has(link) and joins(link, parent, direction.far_end(link), direction)
+  }
+
+  spec first = @rows.size
   for index, link in links {
+    invariant @direction == direction and (old @rows).is_prefix_of(@rows)
+    invariant every done in links[..index] {
+      any row in @rows[first..] { row.id == direction.far_end(done) }
+    }
+
+    invariant every row in @rows[first..] {
+      row.has_more or shows_relatives(@rows[first..], past, row.id, direction)
+    }
+
+    invariant has_no_strangers(@rows[first..], past, parent, direction)
+
     id = direction.far_end(link)
     is_last = index == links.size - 1
     goes_on = not direction.links(past.districts[id]).is_empty()

@@ -107,11 +107,6 @@ pub fn group(past: History, period: Period) -> List<List<Id>> {
   }
 
   prove every area in found { keeps_its_ground(area, past.links, period) }
-  prove every area in found {
-    any id in area {
-      is_there(past.districts[id], period.earlier) or is_there(past.districts[id], period.later)
-    }
-  }
 
   prove every area in found {
     every id in area {
@@ -171,13 +166,7 @@ fn find_leaders(past: History, period: Period) -> List<Id> {
   }
 
   var sets = graph.UnionFind.new()
-  for done, link in past.links {
-    invariant every earlier in past.links[..done] {
-      if period.includes(earlier) {
-        sets.smallest_in_set(earlier.from) == sets.smallest_in_set(earlier.to)
-      }
-    }
-
+  for link in past.links {
     invariant every other: List<Id> {
       if keeps_its_ground(other, past.links, period) {
         every id in 0..past.districts.size { other.has(id) == other.has(sets.smallest_in_set(id)) }

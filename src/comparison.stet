@@ -72,16 +72,6 @@ pub proof fn any_order_counts_each_once(
 ) {
   require is_permutation(sorted, compared), counts_each_once(compared, past, period)
   claim counts_each_once(sorted, past, period)
-
-  prove every id in 0..past.districts.size {
-    sorted.count(area => area.before.districts.has(id))
-        == compared.count(area => area.before.districts.has(id))
-      and sorted.count(area => area.after.districts.has(id))
-        == compared.count(area => area.after.districts.has(id))
-  } by {
-    permutation_sum(sorted, compared, area => if area.before.districts.has(id) { 1 } else { 0 })
-    permutation_sum(sorted, compared, area => if area.after.districts.has(id) { 1 } else { 0 })
-  }
 }
 
 pub fn compare(past: History, period: Period) -> List<Area> {

@@ -149,7 +149,6 @@ fn Walk.add_relatives(edit self, past: History, parent: Id, indent: Str, generat
 
   spec first = @rows.size
   for index, link in links {
-    invariant @direction == direction and (old @rows).is_prefix_of(@rows)
     invariant every done in links[..index] {
       any row in @rows[first..] { row.id == direction.far_end(done) }
     }

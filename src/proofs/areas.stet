@@ -16,7 +16,6 @@ proof fn reaches_back(members: [Id], past: History, period: Period, id: Id) {
   district = past.districts[id]
   if not is_there(district, period.earlier) {
     link = district.origins[0]
-    prove past.links.has(link) and link.to == id
     reaches_back(members, past, period, link.from)
   }
 }
@@ -30,7 +29,6 @@ proof fn reaches_forward(members: [Id], past: History, period: Period, id: Id) {
   district = past.districts[id]
   if not is_there(district, period.later) {
     link = district.fates[0]
-    prove past.links.has(link) and link.from == id
     reaches_forward(members, past, period, link.to)
   }
 }

@@ -12,6 +12,11 @@ test "a row has a date, a kind, an old district and a new one" {
   expect change.from.title() == "Ashby (1)" and change.to.title() == "Northmoor (9)"
 }
 
+test "a kind has a second spelling" {
+  kinds = parse("{headings}2015,merge,1,A,2,B\n2016,renaming,2,B,2,C").map(change => change.kind)
+  expect kinds == [Kind.merger, :rename]
+}
+
 test "a year stands for its first day" {
   expect "{parse("{headings}2015,rename,1,Ashby,1,Ashvale")[0].date}" == "2015-01-01"
 }

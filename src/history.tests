@@ -49,6 +49,14 @@ test "two districts can swap codes" {
   expect outline(built) == ["A (1) ..2015 > 2", "B (2) ..2015 > 3", "A (2) 2015..", "B (1) 2015.."]
 }
 
+test "namesakes can't pass a code on within one date, since that reads as two changes in a row" {
+  rows = ["2010,1,A,5", "2010,2,A,6"]
+  expect refusal(rows, ["2015,rename,1,A,2,A", "2015,rename,2,A,3,A"])
+    .starts_with("changes 2: A (2) both gains ground and ends on this date")
+  expect outline(history_of(rows, ["2015-01-02,rename,1,A,2,A", "2015,rename,2,A,3,A"]))
+    == ["A (1) ..2015 > 3", "A (2) ..2015 > 2", "A (3) 2015..", "A (2) 2015.."]
+}
+
 test "a district can't be counted or changed after it has ended" {
   split = ["2015,split,1,A,2,B", "2015,split,1,A,3,C"]
   expect refusal(["2010,1,A,5", "2020,1,A,2"], split)

@@ -29,6 +29,7 @@ test "a district lives on when a part breaks away" {
 test "a district keeps its own ground when it takes in more" {
   expect outcome(["merger B A", "merger C A"], "ABC") == "merger A A"
   expect outcome(["merger B A"]) == "merger A A"
+  expect outcome(["merger B A", "merger B C"]) == "merger A A, merger C C"
   expect outcome(["split A B"], "AB") == "split A A, merger B B"
 }
 

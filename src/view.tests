@@ -96,6 +96,7 @@ test "picking two years shows each area's totals" {
   expect screen.contains("Kingsmead 15,100 14,200 -900 -6.0")
   expect screen.contains("Total: 110,000 → 119,050 (+9,050, +8.2%)")
   expect screen.contains("2010: Carrow (103) 51,200 + Elmstead (105) 7,400")
+  expect screen.contains("2020: East Carrow (111) 31,300 + Carrow Vale (115) 34,750")
 }
 
 test "an area that lacks a figure has no change, and there's a warning" {
@@ -135,6 +136,11 @@ test "Enter lists an area's districts, and goes on to their trees" {
   expect tree_after([compare, "\r", down, "\r"]) == "Elmstead"
   expect selection_after([compare, "\r", down, "\r\t"]).starts_with("Elmstead (105)")
   expect screen_after([compare, "\r", escape]).contains("6 areas by name")
+}
+
+test "an area's districts have each figure under its own year" {
+  expect selection_after([compare, down.repeat(5), "\r"])
+    == "Ivy Cross (109) no changes no figure 2,050"
 }
 
 // A Session doesn't catch a panic, so any would fail this test.

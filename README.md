@@ -50,12 +50,28 @@ Both are CSV in UTF-8, with a heading row. Columns and rows can be in any order.
 The areas are only as good as the list of changes. One that's left out often shows as an area with "no figure", but a border that moved between two districts that both kept their names leaves no sign.
 
 ## What's proved, and what's tested
-Once the files have been turned into districts and the changes between them, these are proved for any two years:
-- Every district in either year is in exactly one area.
-- No change between the two years moves ground into or out of an area.
+The proofs begin once the files have been read into rows, and end at what's handed to the screens and the CSV.
+
+**From the rows to the districts,** for any files that are accepted:
+- Each row of figures lands in exactly one district that's there in its year. That district has the row's code and name, and the row's count, or none if it's blank. No district has any other figure.
+- Each listed change links a district with its old code and name to one with its new ones. Its year is when the first ended and the second began.
+- The only other links carry a district on under its own code and name, in the year of a listed change that names it. So a reused code alone ties nothing together.
+- A district that ended has a successor, and one that began has a predecessor.
+
+These go by years, so the order of the changes within one year is only tested. So is working out which districts live on through a change, which the areas depend on.
+
+**For any two years,** in any of the table's orders:
+- Every district in either year is in exactly one area, and every area has a district in both.
+- No change between the two years moves ground into or out of an area. Ground that passes through several changes ends in the area where it began.
 - No area could be smaller: any set of districts that no such change crosses has all of an area or none of it.
 - An area's total for a year is the sum of the whole figures of its districts in that year. If one is missing, there's no total.
+- The overall totals add up just the areas that have a total in both years, and the warning's number counts the rest.
+- A percentage is worked out to the nearest tenth. Which way a half goes is only tested.
 
-Reading the files is only tested, and that includes telling apart districts that share a code, and working out which live on. One test makes random changes to a country of known plots, reusing codes and names, and checks that each area has the same plots in both years. The search, the family trees, the changes and percentages, the overall total, the sorting, the screens and the CSV are only tested too. That each area has a district in both years is checked at run time.
+**In browsing:**
+- A district is among the matches for its own name or code. Tidying the spaces in what's typed, ignoring case and accents, and the order of the matches are only tested.
+- A family tree has all of a district's own predecessors and successors, and all of theirs in turn except after a "…". It has nobody who isn't a predecessor or a successor. That it goes a full eight generations is only tested.
 
-test/large.py loads and compares 100,000 districts, which takes about a second.
+**Also only tested:** reading the CSV files, which files are accepted and which refused, that no district is made up, the order of the areas, the note about a reused code, the keys, and how the screens and the CSV show all of the above. A year whose total is too large to count is refused, and each sum is checked for overflow at run time as well.
+
+The main tests make random changes to a country of known plots. They reuse codes and names, put many changes on one date, and leave figures out. Then they check the areas, the printed CSV and the family trees against the plots. test/large.py loads and compares 100,000 districts, which takes about a second.

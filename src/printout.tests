@@ -21,3 +21,18 @@ test "a name with a comma is quoted, and growth from zero has no percentage" {
   past = history_of([`2010,1,"Ash, Upper",0`, `2020,1,"Ash, Upper",4`])
   expect printed(past).lines()[1] == `"Ash, Upper",1,1,0,4,4,`
 }
+
+test "a reused code is listed only for the district that had it in that year" {
+  past = history_of(["2010,1,A,10", "2020,2,A,11", "2020,1,Z,99"], ["2015,rename,1,A,2,A"])
+  expect printed(past).lines()[1..] == ["A,1,2,10,11,1,10.0", "Z,,1,,99,,"]
+}
+
+test "a blank figure still says whose code it was" {
+  expect printed(history_of(["2010,1,A,", "2020,1,Z,99"])).lines()[1..]
+    == ["A,1,,,,,", "Z,,1,,99,,"]
+}
+
+test "a code is left out if nothing says which of two districts had it" {
+  past = history_of(["2000,1,A,5", "2010,2,B,6", "2020,1,Z,99"])
+  expect printed(past).lines()[1..] == ["A,,,,,,", "B,2,2,6,,,", "Z,,1,,99,,"]
+}

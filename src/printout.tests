@@ -1,3 +1,4 @@
+import csv
 import ./areas { Period }
 import ./samples { example, history_of }
 
@@ -35,4 +36,42 @@ test "a blank figure still says whose code it was" {
 test "a code is left out if nothing says which of two districts had it" {
   past = history_of(["2000,1,A,5", "2010,2,B,6", "2020,1,Z,99"])
   expect printed(past).lines()[1..] == ["A,,,,,,", "B,2,2,6,,,", "Z,,1,,99,,"]
+}
+
+// There are so few codes and names that they're often reused, with no change to say so.
+type Choice = Int where 0 <= it <= 2
+data Counted { year: Choice, code: Choice, name: Choice, is_blank: Bool }
+data Renamed { year: Choice, code: Choice, name: Choice, new_code: Choice, new_name: Choice }
+
+test "a map of either year has each code in one area at most, and each row's code in its own" (
+  counted: List<Counted>,
+  renamed: List<Renamed>,
+) {
+  rows = Map.of(counted, row => ((row.year, row.code), row)).values()
+  figure_rows = rows.map(row => {
+    "{2000 + 10 * row.year},{row.code},N{row.name},{if row.is_blank { "" } else { "5" }}"
+  })
+
+  change_rows = renamed.first_items(1).map(row => {
+    "{2005 + 10 * row.year},rename,{row.code},N{row.name},{row.new_code},N{row.new_name}"
+  })
+
+  past = history_of(figure_rows.map(row => row[..]), change_rows.map(row => row[..])) catch _ {
+    return
+  }
+
+  shown = Report.of(past, Period { earlier: 2010, later: 2020 })
+  lines = csv.rows(to_csv(past, shown), ',')
+  for column in [1, 2] {
+    cells = lines[1..].map(line => line[column].split('|').filter(code => not code.is_empty()))
+    drawn = cells.flat_map(codes => copy codes)
+    expect Set.of(drawn).size == drawn.size
+    for row in rows.filter(each => each.year == column) {
+      at = cells.find_where(codes => codes.has("{row.code}")) else panic("a row isn't on the map")
+      side = if column == 1 { shown.areas[at].before } else { shown.areas[at].after }
+      expect side.districts.any(
+        id => past.districts[id].label.title() == "N{row.name} ({row.code})"
+      )
+    }
+  }
 }

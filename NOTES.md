@@ -10,12 +10,13 @@
 2. An area covers the same ground in both years.
 3. No area is larger than the boundary changes require.
 4. No figure is divided or guessed. A total is the sum of whole districts' figures, and if one is missing there's no total.
-5. A code that's reused for an unrelated district doesn't make the two the same place.
+5. A code that's reused for an unrelated district doesn't make the two the same place, and the CSV never gives a code to two areas in one year.
 6. Any name that a district has had finds it, and its family tree leads to all of its predecessors and successors.
 
 ## Other rules
 - Names are matched without regard to case, accents or extra spaces. In the files, codes have to match exactly, so 007 isn't 7.
 - A district that no listed change begins or ends is taken to be there in every year. Where it has no figure, its area is listed last, has no change, and is left out of the overall total, with a warning.
+- If that leaves several districts with one code in a year, the CSV lists the code only for the one that has a row for that year, even a blank one. If none has, it lists it for none.
 - A merger that names one old district is into one that was already there.
 - Changes with the same date happen together, so districts can swap codes. A year by itself means 1 January. Two changes in a row to one district need different dates. So does passing a code from a district to its namesake, which would read the same.
 - The files are refused if a code has two rows in one year, a change is repeated, a district has a figure or a change after it ended, or a new district takes a code that's still in use.

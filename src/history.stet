@@ -18,11 +18,12 @@ pub data Link { from: Id, to: Id, year: Year, kind: Kind }
 
 // `began` is none if no listed change made the district, and `ended` if none ended it. Ground
 // doesn't appear or vanish, so such a district is taken to be there in the years that have no
-// figure for it.
+// figure for it. `listed_in` has the years in which it has a row of figures, even a blank one.
 pub data District {
   label: Label,
   began: Year? = none,
   ended: Year? = none,
+  listed_in: Set<Year> = Set(),
   counts: Map<Year, Count> = Map(),
   origins: List<Link> = [],
   fates: List<Link> = [],

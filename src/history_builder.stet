@@ -131,6 +131,7 @@ fn Builder.add_figure(edit self, figure: Figure) {
 
   id = @find_or_add(figure.district, figure.line)
   @by_code[figure.district.code] = id
+  @districts[id].listed_in.add(figure.year)
   if figure.count is some(count) { @districts[id].counts[figure.year] = count }
   @figures = proof_only(@figures + [figure])
   prove holds(@districts[id], figure)

@@ -1,8 +1,9 @@
 // A comparison as CSV, with the codes that a map needs to draw each area in either year.
 import csv
 import ./comparison { Side }
-import ./history { History }
+import ./history { History, Id }
 import ./report { Report }
+import ./sheet { Year }
 import ./wording
 
 pub fn to_csv(past: History, printed: Report) -> Text {
@@ -18,11 +19,12 @@ pub fn to_csv(past: History, printed: Report) -> Text {
     "percent",
   ])
 
+  (earlier_map, later_map) = (codes_in(past, earlier), codes_in(past, later))
   for area in printed.areas {
     writer.write_row([
       area.name,
-      codes(past, area.before),
-      codes(past, area.after),
+      codes(earlier_map, area.before),
+      codes(later_map, area.after),
       number(area.before.total),
       number(area.after.total),
       number(area.totals()?.change()),
@@ -37,8 +39,28 @@ pub fn to_csv(past: History, printed: Report) -> Text {
   writer.take_text()
 }
 
-fn codes(past: History, side: Side) -> Text {
-  side.districts.map(id => past.districts[id].label.code[..]).sorted().join("|")
+// Returns the code of each district on the year's map. If the list leaves out a change, several
+// districts with one code can seem to be there at once. The code then goes only to the one that has
+// a row for the year, or else a map would draw that one in several areas.
+fn codes_in(past: History, year: Year) -> Map<Id, Text> {
+  var claimants = Map<Text, Int>()
+  for district in past.districts {
+    if district.exists_in(year) { claimants.increment(district.label.code) }
+  }
+
+  var on_map = Map<Id, Text>()
+  for id, district in past.districts {
+    code = district.label.code
+    if district.exists_in(year) and (district.listed_in.has(year) or claimants[code] == 1) {
+      on_map[id] = code
+    }
+  }
+
+  on_map
+}
+
+fn codes(on_map: Map<Id, Text>, side: Side) -> Text {
+  side.districts.filter_map(id => copy on_map.get(id)).sorted().join("|")
 }
 
 // What's unknown is left blank, so that it can't be taken for zero.

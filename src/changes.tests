@@ -35,4 +35,9 @@ test "a mistake is reported with its line" {
   expect refusal("{headings}2015,split,1,A,2,") == "2: a district needs both a code and a name"
 }
 
+test "neither code can have the mark that joins codes in the printout" {
+  expect refusal("{headings}2015,rename,{each("1|2,A,3,B", "3,A,1|2,B")}")
+    == "2: code 1|2 has a | in it, which joins an area's codes in the CSV"
+}
+
 test "any text is read or refused" (text: Text) { _ = refusal(headings + text) }

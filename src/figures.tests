@@ -47,4 +47,10 @@ test "a mistake is reported with its line" {
     == "3: the total for 2010 is too large to count"
 }
 
+test "a code can't have the mark that joins codes in the printout, though a name can" {
+  expect refusal("{headings}2010,1|2,Ashby,5")
+    == "2: code 1|2 has a | in it, which joins an area's codes in the CSV"
+  expect refusal("{headings}2010,1,Bolzano|Bozen,5") == "accepted"
+}
+
 test "any text is read or refused" (text: Text) { _ = refusal(headings + text) }

@@ -3,7 +3,7 @@ import csv
 import ./comparison { Side }
 import ./history { History, Id }
 import ./report { Report }
-import ./sheet { Year }
+import ./sheet { Code, Year, code_separator }
 import ./wording
 
 pub fn to_csv(past: History, printed: Report) -> Text {
@@ -42,13 +42,13 @@ pub fn to_csv(past: History, printed: Report) -> Text {
 // Returns the code of each district on the year's map. If the list leaves out a change, several
 // districts with one code can seem to be there at once. The code then goes only to the one that has
 // a row for the year, or else a map would draw that one in several areas.
-fn codes_in(past: History, year: Year) -> Map<Id, Text> {
+fn codes_in(past: History, year: Year) -> Map<Id, Code> {
   var claimants = Map<Text, Int>()
   for district in past.districts {
     if district.exists_in(year) { claimants.increment(district.label.code) }
   }
 
-  var on_map = Map<Id, Text>()
+  var on_map = Map<Id, Code>()
   for id, district in past.districts {
     code = district.label.code
     if district.exists_in(year) and (district.listed_in.has(year) or claimants[code] == 1) {
@@ -59,8 +59,8 @@ fn codes_in(past: History, year: Year) -> Map<Id, Text> {
   on_map
 }
 
-fn codes(on_map: Map<Id, Text>, side: Side) -> Text {
-  side.districts.filter_map(id => copy on_map.get(id)).sorted().join("|")
+fn codes(on_map: Map<Id, Code>, side: Side) -> Text {
+  side.districts.filter_map(id => copy on_map.get(id)).sorted().join(code_separator)
 }
 
 // What's unknown is left blank, so that it can't be taken for zero.

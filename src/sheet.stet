@@ -9,8 +9,14 @@ pub type Year = Int where 1 <= it <= 9999
 // Something that's wrong on a line of an input file.
 pub data Mistake { line: Size, message: Text }
 
+// What joins an area's codes in the printout.
+pub const code_separator = "|"
+
+// A list of these can be joined and split again, and a blank cell is a list of none.
+pub type Code = Text where not it.is_empty() and not it.contains(code_separator)
+
 // A district as the files refer to it.
-pub data Label { code: Text, name: Text }
+pub data Label { code: Code, name: Text }
 
 // Two labels with the same key can refer to one district. The name is part of it, since codes are
 // reused.

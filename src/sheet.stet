@@ -72,16 +72,19 @@ pub fn Sheet.column(self, heading: Str) -> Size {
 pub fn Row.mistake(self, message: Str) -> Mistake { Mistake { line: @line, message } }
 
 pub fn Row.label(self, code_column: Size, name_column: Size) -> Label {
-  label = Label { code: @cells[code_column], name: @cells[name_column] }
-  if label.code.is_empty() or label.name.is_empty() {
-    fail @mistake("a district needs both a code and a name")
-  }
-
-  if label.title().char_list().any(char => unicode.category(char) is :control) {
+  (code, name) = (@cells[code_column], @cells[name_column])
+  if code.is_empty() or name.is_empty() { fail @mistake("a district needs both a code and a name") }
+  if (code + name).char_list().any(char => unicode.category(char) is :control) {
     fail @mistake("a code or a name has a control character in it")
   }
 
-  label
+  if code.contains(code_separator) {
+    fail @mistake(
+      "code {code} has a {code_separator} in it, which joins an area's codes in the CSV"
+    )
+  }
+
+  Label { code, name }
 }
 
 pub fn parse_year(text: Str) -> Year? { Year.of(try text.parse_digits(10)) }

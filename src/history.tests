@@ -49,10 +49,22 @@ test "two districts can swap codes" {
   expect outline(built) == ["A (1) ..2015 > 2", "B (2) ..2015 > 3", "A (2) 2015..", "B (1) 2015.."]
 }
 
-test "namesakes can't pass a code on within one date, since that reads as two changes in a row" {
-  rows = ["2010,1,A,5", "2010,2,A,6"]
-  expect refusal(rows, ["2015,rename,1,A,2,A", "2015,rename,2,A,3,A"])
+test "namesakes can swap codes too" {
+  built = history_of(["2010,1,A,5", "2010,2,A,6"], ["2015,rename,1,A,2,A", "2015,rename,2,A,1,A"])
+  expect outline(built) == ["A (1) ..2015 > 2", "A (2) ..2015 > 3", "A (2) 2015..", "A (1) 2015.."]
+}
+
+test "rows that could be two changes in a row to one district are refused" {
+  (rows, first_change) =
+    each(("2010,1,A,5", "2015,rename,1,A,2,A"), ("2010,1,A,5\n2010,2,A,6", "2015,merger,1,A,2,A"))
+  expect refusal([rows], [first_change, "2015,rename,2,A,3,A"])
     .starts_with("changes 2: A (2) both gains ground and ends on this date")
+}
+
+test "a district can pass its code to its namesake, on one date or two" {
+  rows = ["2010,1,A,5", "2010,2,A,6"]
+  expect outline(history_of(rows, ["2015,rename,1,A,2,A", "2015,rename,2,A,3,A"]))
+    == ["A (1) ..2015 > 2", "A (2) ..2015 > 3", "A (2) 2015..", "A (3) 2015.."]
   expect outline(history_of(rows, ["2015-01-02,rename,1,A,2,A", "2015,rename,2,A,3,A"]))
     == ["A (1) ..2015 > 3", "A (2) ..2015 > 2", "A (3) 2015..", "A (2) 2015.."]
 }

@@ -14,6 +14,7 @@ pub type Step =
   | break_away(whole: u8, cut: u8, is_brief: Bool)
   | transfer(giver: u8, taker: u8, cut: u8)
   | rename(district: u8, name: u8)
+  | renumber(first: u8, others: u8, is_cycle: Bool)
   | count
 
 // Part of a reform. `taker` is a district that's already there, and `heir` is one of a few new
@@ -198,6 +199,18 @@ pub fn Country.take_step(edit self, step: Step) {
     :rename(district, name) => {
       source = @pick(district)
       @found(new_place(@places, name, source.plots), "rename", [source])
+    }
+    :renumber(first, others, is_cycle) => {
+      // On one date, each takes the next one's code. The last takes the first's, or a free one.
+      free_code = new_place(@places, 0, []).code
+      var sources = List<Place>()
+      for _ in 0..=(Int(others) % @places.size) { sources.push(@pick(first)) }
+      last_code = if is_cycle { sources[0].code } else { free_code }
+      for at, source in sources {
+        @found(Place { ..source, code: sources.get(at + 1)?.code else last_code }, "rename", [
+          source,
+        ])
+      }
     }
     :count => @take_count()
     else => {}

@@ -71,18 +71,21 @@ pub fn complete(rows: [Change], exists: fn(LabelKey) -> Bool) -> List<Change> {
   }
 
   tally = Tally.of(completed)
-  for row in completed { check(row, tally) }
+  for row in completed { check(row, tally, exists) }
   completed
 }
 
-fn check(row: Change, tally: Tally) {
+fn check(row: Change, tally: Tally, exists: fn(LabelKey) -> Bool) {
   (from, to) = (row.from.key(), row.to.key())
   is_alone = tally.outgoing[from] == 1 and tally.incoming[to] == 1
   if row.kind is :rename and not is_alone {
     fail mistake(row, "a renaming has one old and one new district, but other rows share these")
   }
 
-  if tally.outgoing.has(to) and not tally.pairs.has((to, to)) {
+  // A renaming never goes into a district that's already there, so it can only mean that this one
+  // takes over the code of a namesake that ends.
+  replaces_namesake = row.kind is :rename and exists(to)
+  if tally.outgoing.has(to) and not tally.pairs.has((to, to)) and not replaces_namesake {
     advice = "give the changes full dates to put them in order"
     fail mistake(row, "{row.to.title()} both gains ground and ends on this date: {advice}")
   }

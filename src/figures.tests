@@ -53,4 +53,9 @@ test "a code can't have the mark that joins codes in the printout, though a name
   expect refusal("{headings}2010,1,Bolzano|Bozen,5") == "accepted"
 }
 
+test "the heading of the figures can't have a control character, since it's printed" {
+  expect refusal("year,code,name,people\x1b[2J\n2010,1,Ashby,5")
+    == "1: the heading of the figures has a control character in it"
+}
+
 test "any text is read or refused" (text: Text) { _ = refusal(headings + text) }

@@ -1,5 +1,6 @@
 import csv
 import ./areas { Period }
+import ./figures
 import ./samples { example, history_of }
 
 fn printed(past: History) -> Text {
@@ -73,5 +74,21 @@ test "a map of either year has each code in one area at most, and each row's cod
         id => past.districts[id].label.title() == "N{row.name} ({row.code})"
       )
     }
+  }
+}
+
+// A heading, a code and a name are all the text that's printed.
+test "whatever the figures have in them, nothing that's printed can control a terminal" (
+  text: Text,
+  char: u8,
+  place: Choice,
+) {
+  cells = List.filled_by(3, at => if at == place { "a{Char(char)}{text}" } else { "a" })
+  var file = csv.Writer.for_programs(',')
+  file.write_row(["year", "code", "name", cells[0]])
+  file.write_row(["2010", cells[1], cells[2], "5"])
+  loaded = figures.parse(file.take_text()) catch _ { return }
+  for line in printed(history.build(loaded, [])).split('\n') {
+    expect not line.char_list().any(each => each is '\u{0}'..='\u{1f}' | '\u{7f}'..='\u{9f}')
   }
 }

@@ -14,7 +14,7 @@
 6. Any name that a district has had finds it, and its family tree leads to all of its predecessors and successors.
 
 ## Other rules
-- Names are matched without regard to case, accents or extra spaces. In the files, codes have to match exactly, so 007 isn't 7. A code with `|` in it is refused.
+- Names are matched without regard to case, accents or extra spaces. In the files, codes have to match exactly, so 007 isn't 7. A code with `|` in it is refused, and so is a control character in a code, a name or the heading of the figures.
 - A district that no listed change begins or ends is taken to be there in every year. Where it has no figure, its area is listed last, has no change, and is left out of the overall total, with a warning.
 - If that leaves several districts with one code in a year, the CSV lists the code only for the one that has a row for that year, even a blank one. If none has, it lists it for none.
 - A merger that names one old district is into one that was already there.

@@ -20,6 +20,10 @@ pub fn parse(text: Str, heading: Str? = none) -> Figures {
   source = sheet.parse(text)
   (year_column, code_column) = (source.column("year"), source.column("code"))
   (name_column, count_column) = (source.column("name"), find_count_column(source, heading))
+  measure = source.headings[count_column]
+  if sheet.has_control_char(measure) {
+    fail Mistake { line: 1, message: "the heading of the figures has a control character in it" }
+  }
 
   var rows = List<Figure>()
   for row in source.rows {
@@ -32,7 +36,7 @@ pub fn parse(text: Str, heading: Str? = none) -> Figures {
   if rows.is_empty() { fail Mistake { line: 1, message: "there are no figures" } }
   check_codes_are_unique(rows)
   check_totals_fit(rows)
-  Figures { measure: source.headings[count_column], rows }
+  Figures { measure, rows }
 }
 
 fn find_count_column(source: Sheet, heading: Str?) -> Size {

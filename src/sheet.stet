@@ -64,6 +64,11 @@ fn read_rows(text: Str) -> Sheet {
 // Trims the text, and turns each run of spaces or line breaks in it into one space.
 pub fn tidy(text: Str) -> Text { unicode.words(text).join(" ") }
 
+// Such text isn't safe to print on a terminal.
+pub fn has_control_char(text: Str) -> Bool {
+  text.char_list().any(char => unicode.category(char) is :control)
+}
+
 pub fn Sheet.column(self, heading: Str) -> Size {
   @headings.find_where(each => each == heading)
     else fail Mistake { line: 1, message: "there's no column headed {heading}" }
@@ -74,7 +79,7 @@ pub fn Row.mistake(self, message: Str) -> Mistake { Mistake { line: @line, messa
 pub fn Row.label(self, code_column: Size, name_column: Size) -> Label {
   (code, name) = (@cells[code_column], @cells[name_column])
   if code.is_empty() or name.is_empty() { fail @mistake("a district needs both a code and a name") }
-  if (code + name).char_list().any(char => unicode.category(char) is :control) {
+  if has_control_char(code) or has_control_char(name) {
     fail @mistake("a code or a name has a control character in it")
   }
 

@@ -99,7 +99,7 @@ pub fn App.show_comparison(edit self) {
 
 // Takes the selected year as the first or the second. Choosing the first again takes it back.
 pub fn App.pick_year(edit self, past: History) {
-  edit picker = @picker else return
+  edit picker = @picker else panic("the years are being picked")
   year = past.years[picker.selected]
   first = picker.first else {
     picker.first = year

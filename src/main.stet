@@ -106,7 +106,8 @@ fn period_in(past: History, from: Year, to: Year) -> Period {
 fn browse(atlas: Atlas) -> u8 {
   var state = App.new(atlas)
   if run_on_screen(edit state, atlas) is :interrupted { return 130 }  // as a shell reports Ctrl-C
-  if state.prints_on_exit and state.comparer is some(comparer) {
+  if state.prints_on_exit {
+    comparer = state.comparer else panic("only a comparison can be printed")
     print_report(atlas.past, comparer.report)
   }
 

@@ -2,8 +2,8 @@
 part of view
 
 fn area_screen(edit state: App, atlas: Atlas) {
-  edit comparer = state.comparer else return
-  edit selected = comparer.member else return
+  edit comparer = state.comparer else panic("two years have been chosen")
+  edit selected = comparer.member else panic("an area is open")
   past = atlas.past
   area = comparer.report.areas[comparer.selected]
   years = [comparer.report.period.earlier, comparer.report.period.later]

@@ -29,7 +29,7 @@ fn year_list(edit picker: YearPicker, years: [Year]) {
 }
 
 fn comparison_screen(edit state: App, atlas: Atlas) {
-  edit comparer = state.comparer else return
+  edit comparer = state.comparer else panic("two years have been chosen")
   past = atlas.past
   if comparer.member is not none { return area_screen(edit state, atlas) }
   area_table(edit comparer, past)

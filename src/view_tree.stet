@@ -4,7 +4,7 @@ part of view
 const preview_rows = 9
 
 fn tree_screen(edit state: App, atlas: Atlas) {
-  edit browser = state.browser else return
+  edit browser = state.browser else panic("a tree is open")
   past = atlas.past
   title = "Family tree of {past.districts[browser.tree.subject()].label.title()}"
   ui.panel(title, padding: (1, 0), () => {

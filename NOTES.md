@@ -20,8 +20,8 @@
 - A merger that names one old district is into one that was already there.
 - Changes with the same date happen together, so districts can swap codes, even if they have the same name. A year by itself means 1 January. Two changes in a row to one district need different dates. So does giving a district's code and name to one that a merger or a split makes, which would read the same.
 - The files are refused if a code has two rows in one year, a change is repeated, a district has a figure or a change after it ended, or a new district takes a code that's still in use.
-- A district that keeps its name through a change is listed twice, once before and once after.
+- A district that keeps its name through a change is listed twice, once before and once after. The search puts the newer one first.
 - An area is named after its districts in the later year.
-- A percentage has one decimal place, with halves rounded away from zero. There's none for growth from zero.
+- A percentage has one decimal place, with halves rounded away from zero. There's none for growth from zero, and a change that rounds to nothing keeps its sign, as in -0.0.
 - A family tree shows eight generations each way, and each branch once, where it's nearest. "…" marks one that goes on, and stepping to it shows the rest.
 - The exit code is 1 for a mistake in a file or for years that can't be compared, 2 for a wrong command line, and 130 after Ctrl-C.

@@ -44,6 +44,12 @@ test "a reused code is another district, even if no change says so" {
     == ["A (1) ..2015 > 1", "A (2) 2015..", "Z (1) .."]
 }
 
+test "a code belongs to the district that was last counted under it" {
+  rows = ["2000,1,A,5", "2010,1,Z,6"]
+  expect refusal(rows, ["2015,rename,1,Z,1,Y"]) == "accepted"
+  expect refusal(rows, ["2015,rename,1,A,1,Y"]).starts_with("changes 2: code 1 still belongs to Z")
+}
+
 test "two districts can swap codes" {
   built = history_of(["2010,1,A,5", "2010,2,B,6"], ["2015,rename,1,A,2,A", "2015,rename,2,B,1,B"])
   expect outline(built) == ["A (1) ..2015 > 2", "B (2) ..2015 > 3", "A (2) 2015..", "B (1) 2015.."]

@@ -103,6 +103,14 @@ test "--from and --to print the comparison without a terminal" {
   expect main() == 0 and Stdout.out == printed and Log.lines.is_empty()
 }
 
+test "--column chooses the figures that are compared" {
+  run_as_written()
+  text = "year,code,name,homes,people\n2010,1,Ashby,400,1200\n2020,1,Ashvale,450,1500\n"
+  Fs.files["figures.csv"] = copy text.bytes
+  add_arguments("--column people --from 2010 --to 2020")
+  expect main() == 0 and Stdout.out == printed
+}
+
 test "a printout that lacks a figure comes with a warning" {
   run_as_written()
   Fs.files["figures.csv"].extend("2020,2,Brook,7\n")

@@ -24,6 +24,11 @@ test "a name with a comma is quoted, and growth from zero has no percentage" {
   expect printed(past).lines()[1] == `"Ash, Upper",1,1,0,4,4,`
 }
 
+test "a fall that rounds to nothing keeps its sign" {
+  past = history_of(["2010,1,A,10000", "2020,1,A,9999"])
+  expect printed(past).lines()[1] == "A,1,1,10000,9999,-1,-0.0"
+}
+
 test "a reused code is listed only for the district that had it in that year" {
   past = history_of(["2010,1,A,10", "2020,2,A,11", "2020,1,Z,99"], ["2015,rename,1,A,2,A"])
   expect printed(past).lines()[1..] == ["A,1,2,10,11,1,10.0", "Z,,1,,99,,"]

@@ -22,6 +22,11 @@ test "the closest matches come first" {
     == ["Carrow (103)", "Carrow Vale (115)", "East Carrow (111)", "West Carrow (112)"]
 }
 
+test "of two districts with one name, the newer comes first" {
+  expect found(history_of(["2010,1,Ash,5"], ["2015,rename,1,Ash,2,Ash"]), "ash")
+    == ["Ash (2)", "Ash (1)"]
+}
+
 test "a code finds each district that has had it, and tells namesakes apart" {
   expect found(example(), "101") == ["Ashby (101)", "Newhaven (101)"]
   expect found(history_of(["2010,1,Ash,5", "2010,2,Ash,6"]), "ash 1") == ["Ash (1)"]

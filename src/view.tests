@@ -123,6 +123,16 @@ test "s changes the order" {
   expect selection_after([compare, "ss"]).starts_with("Carrow Vale + East Carrow")
 }
 
+test "sorting keeps the two years" {
+  expect screen_after(["\t\r\r", "s"]).contains("2000 to 2010: 8 areas by percent change")
+}
+
+test "there's no overall total if no area can be compared" {
+  var tester = Tester.new(history_of(["2010,1,A,5", "2020,1,Z,6"]))
+  screen = tester.press(["\t\r\r"]).text()
+  expect screen.contains("2 areas lack a figure") and not screen.contains("Total:")
+}
+
 test "Tab goes from a district's tree to its area, and back" {
   expect selection_after(["fenwick\r", compare]).starts_with("Dunmere 13,900 12,650")
   expect tree_after(["fenwick\r", compare, "\t"]) == "Fenwick"

@@ -21,7 +21,7 @@ Type `carrow` and press Enter to open its family tree. Then press Tab and pick t
 | Comparison | Enter lists an area's districts, `y` picks other years, `s` sorts, and `p` quits and prints the table as CSV. |
 | Anywhere | Tab switches between browsing and comparing, and Ctrl-Q quits. Outside the search, Esc goes back, `/` starts a new search and `q` quits. |
 
-The CSV has each area's codes in both years, joined by `|`, for drawing the map. To keep it, add `> areas.csv` to the command and press `p`, or skip the screen:
+The CSV has each area's codes in both years, joined by `|`, for drawing the map. A code is in one area at most in each year, so an area that can't be compared may have none. To keep the CSV, add `> areas.csv` to the command and press `p`, or skip the screen:
 
     tmp/main example/figures.csv example/changes.csv --from 2010 --to 2020 > areas.csv
 
@@ -47,7 +47,7 @@ Both are CSV in UTF-8, with a heading row. Columns and rows can be in any order.
 - A district that takes in ground keeps its own, as Dunmere does. One that loses a single part keeps the rest, as Hartwell does. So a border that moved is one `split` row, from the loser to the gainer.
 - A district that loses several parts on one date and lives on needs a row to itself as well.
 
-The areas are only as good as the list of changes. One that's left out often shows as an area with "no figure", but a border that moved between two districts that both kept their names leaves no sign.
+The areas are only as good as the list of changes. One that's left out often shows as an area with "no figure", but a border that moved between two districts that both kept their names leaves no sign. Nor does a district that gains ground before the files first name it, since it looks new. So give every district a row in the first year that it was there, even a blank one.
 
 ## What's proved, and what's tested
 The proofs begin once the files have been read into rows, and end at what's handed to the screens and the CSV.
@@ -61,7 +61,7 @@ The proofs begin once the files have been read into rows, and end at what's hand
 These go by years, so the order of the changes within one year is only tested. So is working out which districts live on through a change, which the areas depend on.
 
 **For any two years,** in any of the table's orders:
-- Every district in either year is in exactly one area, and every area has a district in both.
+- Every district in either year is in exactly one area, and every area has a district in both. That includes a district that's only taken to be there, with no row for the year.
 - No change between the two years moves ground into or out of an area. Ground that passes through several changes ends in the area where it began.
 - No area could be smaller: any set of districts that no such change crosses has all of an area or none of it.
 - An area's total for a year is the sum of the whole figures of its districts in that year. If one is missing, there's no total.
@@ -72,6 +72,6 @@ These go by years, so the order of the changes within one year is only tested. S
 - A district is among the matches for its own name or code. Tidying the spaces in what's typed, ignoring case and accents, and the order of the matches are only tested.
 - A family tree has all of a district's own predecessors and successors, and all of theirs in turn except after a "…". It has nobody who isn't a predecessor or a successor. That it goes a full eight generations is only tested.
 
-**Also only tested:** reading the CSV files, which files are accepted and which refused, that no district is made up, the order of the areas, the note about a reused code, the keys, and how the screens and the CSV show all of the above. A year whose total is too large to count is refused, and each sum is checked for overflow at run time as well.
+**Also only tested:** reading the CSV files, which files are accepted and which refused, that no district is made up, that the CSV has each code in just its own area, the order of the areas, the note about a reused code, the keys, and how the screens and the CSV show all of the above. A year whose total is too large to count is refused, and each sum is checked for overflow at run time as well.
 
-The main tests make random changes to a country of known plots. They reuse codes and names, put many changes on one date, and leave figures out. Then they check the areas, the printed CSV and the family trees against the plots. test/large.py loads and compares 100,000 districts, which takes about a second.
+The main tests make random changes to a country of known plots. They reuse codes and names, pass codes between namesakes, put many changes on one date, and leave figures out. Then they check the areas, the printed CSV and the family trees against the plots. test/large.py loads and compares 100,000 districts, which takes about a second.

@@ -20,7 +20,7 @@
 - A district that no listed change begins or ends is taken to be there in every year. Where it has no figure, its area is listed last, has no change, and is left out of the overall total, with a warning.
 - If that leaves several districts with one code in a year, the CSV lists the code only for the one that has a row for that year, even a blank one. If none has, it lists it for none.
 - A merger that names one old district is into one that was already there.
-- Changes with the same date happen together, so districts can swap codes, even if they have the same name. A year by itself means 1 January. Two changes in a row to one district need different dates. So does giving a district's code and name to one that a merger or a split makes, which would read the same. With one date the files are refused, except that a new district which at once loses one part is taken to have been there before, with no figure.
+- Changes with the same date happen together, so districts can swap codes, even if they have the same name. A year by itself means 1 January. Two changes in a row to one district need different dates. So does giving a district's code and name to one that a merger or a split makes, which would read the same. With one date they're read together or else refused, so a new district that at once loses one part is taken to have been there before, with no figure.
 - The files are refused if a code has two rows in one year, a change is repeated, a district has a figure or a change after it ended, or a new district takes a code that's still in use.
 - A district that keeps its name through a change is listed twice, once before and once after. The search puts the newer one first.
 - An area is named after its districts in the later year.

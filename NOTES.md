@@ -1,11 +1,7 @@
 # Notes
 
 ## Open questions about the spec
-- **What makes two rows the same district?** The spec says that a code isn't enough. Here it takes the same code and the same name, with no change between them that ended the district. So a renaming that the list leaves out shows as two districts that can't be compared. Accents are ignored, so Tân Phú and Tân Phù under one code are one district. Counting them would make two of Zürich and ZURICH.
-- **Does a change come before or after its own year's figures?** Before. A change that came after the count has to be dated in the next year.
-- **Does a split undo a merger?** No. If A and B merge, and later split into districts with their old names, nothing says that the border is back where it was. They stay one area.
-- **Is a district new if the files haven't named it before?** Yes, when a split or a merger of several gives it ground. If it was there already and its earlier row was left out, its own people count as growth, with no warning. A blank row for the earlier year prevents that. The alternative is a column in the changes that says which districts are new.
-- **Is the CSV for a mapping program or a spreadsheet?** A program, so its cells are unaltered. A spreadsheet would turn the code 007 into 7, and run a name that starts with = as a formula. Marking such cells would break a join on the codes.
+None.
 
 ## Rules that must always hold
 1. Every district in either year is in exactly one comparison area.
@@ -16,11 +12,17 @@
 6. Any name that a district has had finds it, and its family tree leads to all of its predecessors and successors.
 
 ## Other rules
+- A district is its code and name together, ignoring case and accents, until a change ends it. So Tân Phú and Tân Phù under one code are one district, and a renaming that the list leaves out shows as two that can't be compared.
+- A year's changes come before its figures.
+- A split doesn't undo a merger. If A and B merge, and later split into districts with their old names, they stay one area.
+- A district that the files haven't named before is new when a split, or a merger of several, gives it ground. A blank earlier row says that it isn't. There's to be no column for this.
+- A district that's founded and then loses a part needs two dates. With one, it's taken to have been there before, and its area has no figure.
+- The CSV is for a mapping program, and its cells stay unaltered, even those that a spreadsheet would misread.
 - Names are matched without regard to case, accents or extra spaces. In the files, codes have to match exactly, so 007 isn't 7. A code with `|` in it is refused, and so is a control character in a code, a name or the heading of the figures.
 - A district that no listed change begins or ends is taken to be there in every year. Where it has no figure, its area is listed last, has no change, and is left out of the overall total, with a warning.
 - If that leaves several districts with one code in a year, the CSV lists the code only for the one that has a row for that year, even a blank one. If none has, it lists it for none.
 - A merger that names one old district is into one that was already there.
-- Changes with the same date happen together, so districts can swap codes, even if they have the same name. A year by itself means 1 January. Two changes in a row to one district need different dates. So does giving a district's code and name to one that a merger or a split makes, which would read the same. With one date they're read together or else refused, so a new district that at once loses one part is taken to have been there before, with no figure.
+- Changes with the same date happen together, so districts can swap codes, even if they have the same name. A year by itself means 1 January. Two changes in a row to one district need different dates. So does giving a district's code and name to one that a merger or a split makes, which would read the same. With one date they're read together or else refused.
 - The files are refused if a code has two rows in one year, a change is repeated, a district has a figure or a change after it ended, or a new district takes a code that's still in use.
 - A district that keeps its name through a change is listed twice, once before and once after. The search puts the newer one first.
 - An area is named after its districts in the later year.

@@ -25,6 +25,8 @@ The CSV has each area's codes in both years, joined by `|`, for drawing the map.
 
     tmp/main example/figures.csv example/changes.csv --from 2010 --to 2020 > areas.csv
 
+The CSV is for a mapping program, so its cells are unaltered. To use it in a spreadsheet, import the names and codes as text. Otherwise the spreadsheet may turn the code 007 into 7, which no longer matches the map, and run a name that starts with `=` as a formula.
+
 ## The two files
 Both are CSV in UTF-8, with a heading row. Columns and rows can be in any order. A mistake is reported with its file and line.
 
@@ -46,6 +48,7 @@ Both are CSV in UTF-8, with a heading row. Columns and rows can be in any order.
 - A district is known by its code and its name together. Newhaven has Ashby's old code, and nothing else to do with it.
 - A district that takes in ground keeps its own, as Dunmere does. One that loses a single part keeps the rest, as Hartwell does. So a border that moved is one `split` row, from the loser to the gainer.
 - A district that loses several parts on one date and lives on needs a row to itself as well.
+- A district that's founded and then loses a part needs two dates, such as 2015-01-01 and 2015-07-01. With one, it's taken to have been there before, so its area has no figure for the earlier year.
 
 The areas are only as good as the list of changes. One that's left out often shows as an area with "no figure", but a border that moved between two districts that both kept their names leaves no sign. Nor does a district that gains ground before the files first name it, since it looks new. So give every district a row in the first year that it was there, even a blank one.
 

@@ -36,6 +36,25 @@ test "ground from a district that has no figure spoils the comparison, even unde
   expect summary(compare(past, decade)) == [("B", 30, 35), ("C", none, 50)]
 }
 
+test "a district that gains ground before it's named is new, unless it has a blank earlier row" {
+  (earlier_row, before) = each(("", some(Count(30))), ("2010,3,C,", none))
+  kind = each("split", "merger")
+  past = history_of(
+    ["2010,1,A,10", "2010,2,B,20", "2020,3,C,500", earlier_row],
+    ["2015,{kind},1,A,3,C", "2015,{kind},2,B,3,C"],
+  )
+  expect compare(past, decade).map(area => area.before.total) == [before]
+}
+
+test "a district that's founded and then loses a part needs two dates" {
+  (date, before) = each(("2015-07-01", some(Count(30))), ("2015", none))
+  past = history_of(
+    ["2010,1,A,10", "2010,2,B,20", "2020,3,M,25", "2020,4,S,8"],
+    ["2015,merger,1,A,3,M", "2015,merger,2,B,3,M", "{date},split,3,M,4,S"],
+  )
+  expect summary(compare(past, decade)) == [("M + S", before, 33)]
+}
+
 test "a percentage is rounded away from zero, and there's none from zero" {
   expect Totals { before: 2000, after: 2003 }.per_mille() == 2
   expect Totals { before: 2000, after: 1995 }.per_mille() == -3

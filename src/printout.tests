@@ -24,6 +24,11 @@ test "a name with a comma is quoted, and growth from zero has no percentage" {
   expect printed(past).lines()[1] == `"Ash, Upper",1,1,0,4,4,`
 }
 
+test "a cell that a spreadsheet would misread is left as it is" {
+  past = history_of(["2010,007,=A1,4", "2020,007,=A1,4"])
+  expect printed(past).lines()[1] == "=A1,007,007,4,4,0,0.0"
+}
+
 test "a fall that rounds to nothing keeps its sign" {
   past = history_of(["2010,1,A,10000", "2020,1,A,9999"])
   expect printed(past).lines()[1] == "A,1,1,10000,9999,-1,-0.0"

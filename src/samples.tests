@@ -18,6 +18,13 @@ pub fn example() -> History {
 const example_figures: Str = embed "../example/figures.csv"
 const example_changes: Str = embed "../example/changes.csv"
 
+// One district, with a population of 100,000 plus the year for each year from 1960 to 2025.
+pub fn yearly() -> History {
+  var text = "year,code,name,population\n"
+  for year in 1960..=2025 { text.add("{year},1,Ashby,{100_000 + year}\n") }
+  history.build(figures.parse(text), [])
+}
+
 // Returns the first district to have had this name.
 pub fn id_of(past: History, name: Str) -> Id {
   past.districts.find_where(district => district.label.name == name) else panic("there's no {name}")

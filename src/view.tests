@@ -1,5 +1,5 @@
 // A Session runs the view with no terminal.
-import ./samples { example, history_of }
+import ./samples { example, history_of, yearly }
 
 const up = "\x1b[A"
 const right = "\x1b[C"
@@ -175,4 +175,65 @@ test "any keys can be pressed on a screen of any size" (choices: List<u8>, colum
   var tester = Tester.new(example(), (columns % 100 + 1, rows % 30 + 1))
   _ = tester.press(choices.first_items(30).map(choice => keys[choice % keys.size]))
   expect not tester.session.has_quit()
+}
+
+// The lines inside each panel, from the top of the screen down.
+fn panels(frame: tui.Frame) -> List<List<Text>> {
+  var found = List<List<Text>>()
+  for line in frame.text().lines() {
+    if line.starts_with("╭") { found.push([]) }
+    inside = line.strip_prefix("│") else continue
+    found[found.size - 1].push(inside.trim_suffix("│").replace("┃", "").trim())
+  }
+
+  found
+}
+
+fn details_in(frame: tui.Frame) -> Text { panels(frame)[1].join("\n").trim() }
+
+fn names_paging_keys(frame: tui.Frame) -> Bool {
+  frame.text().contains("<") and frame.text().contains(">")
+}
+
+// Presses the key until nothing changes, and returns each frame, beginning with the present one.
+fn Tester.press_to_end(edit self, key: Str) -> List<tui.Frame> {
+  var frames: List<tui.Frame> = [@render()]
+  loop {
+    frame = @press([key])
+    if frame.text() == frames[frames.size - 1].text() { return frames }
+    frames.push(frame)
+  }
+}
+
+test "the details start at the latest years" {
+  var tester = Tester.new(yearly(), each((80, 24), (120, 50)))
+  frame = tester.press(["ash\r"])
+  shown = details_in(frame)
+  expect shown.ends_with("2025: 102,025")
+  expect shown.starts_with("population in …") and not shown.contains("1960")
+  expect names_paging_keys(frame)
+  expect tester.press([">"]).text() == frame.text()
+}
+
+test "< goes back through all the years, and > comes forward again" {
+  var tester = Tester.new(yearly(), each((80, 24), (40, 12)))
+  _ = tester.press(["ash\r"])
+  pages = tester.press_to_end("<").map(details_in)
+  for year in 1960..=2025 {
+    expect pages.count(page => page.contains("{year}: {(100_000 + year).with_commas()}")) == 1
+  }
+
+  earliest = pages[pages.size - 1]
+  expect earliest.starts_with("population in 1960: 101,960") and earliest.ends_with("…")
+  expect tester.press_to_end(">").map(details_in) == pages.reversed()
+}
+
+test "< and > do nothing when no year is hidden" {
+  var tester = Tester.new(example(), (40, 12))
+  frame = tester.press(["newhaven\r"])
+  expect ui.highlighted_text(frame).contains("● Newhaven (101)")
+  expect panels(frame)[1].join(" ")
+    == "Code 101 is also used for an unrelated district: Ashby. population in 2020: 3,850"
+  expect not names_paging_keys(frame)
+  expect tester.press([each("<", ">")]).text() == frame.text()
 }

@@ -3,9 +3,9 @@ import ./changes
 import ./figures
 import ./history { History, Id }
 
-pub fn history_of(figure_rows: [Str], change_rows: [Str] = []) -> History {
+pub fn history_of(figure_rows: [Str], change_rows: [Str] = [], measure: Str = "people") -> History {
   history.build(
-    figures.parse("year,code,name,people\n{figure_rows.join("\n")}"),
+    figures.parse("year,code,name,{measure}\n{figure_rows.join("\n")}"),
     changes.parse("date,change,old_code,old_name,new_code,new_name\n{change_rows.join("\n")}"),
   )
 }
@@ -20,9 +20,9 @@ const example_changes: Str = embed "../example/changes.csv"
 
 // One district, with a population of 100,000 plus the year for each year from 1960 to 2025.
 pub fn yearly() -> History {
-  var text = "year,code,name,population\n"
-  for year in 1960..=2025 { text.add("{year},1,Ashby,{100_000 + year}\n") }
-  history.build(figures.parse(text), [])
+  var rows = ""
+  for year in 1960..=2025 { rows.add("{year},1,Ashby,{100_000 + year}\n") }
+  history_of([rows], measure: "population")
 }
 
 // Returns the first district to have had this name.

@@ -1,4 +1,5 @@
 // A Session runs the view with no terminal.
+import ./figures { Count }
 import ./samples { example, history_of, yearly }
 
 const up = "\x1b[A"
@@ -236,4 +237,70 @@ test "< and > do nothing when no year is hidden" {
     == "Code 101 is also used for an unrelated district: Ashby. population in 2020: 3,850"
   expect not names_paging_keys(frame)
   expect tester.press([each("<", ">")]).text() == frame.text()
+}
+
+type Columns = Int where 40 <= it <= 130
+type Rows = Int where 12 <= it <= 30
+type Amount = Int where 0 <= it <= 70
+
+// What makes a name, a code or a heading take more room.
+table Padding | text: Str | times: Size {
+  nothing     | ""        | 0
+  short       | " upon"   | 3
+  words       | " upon"   | 100
+  unbroken    | "x"       | 90
+  wide        | "區"      | 20
+}
+
+fn Padding.after(self, start: Str) -> Text { start + @text.repeat(@times) }
+
+// Each "year: figure" that the details have on one line, and each "…" beside them, in order.
+fn items_in(frame: tui.Frame) -> List<Text> {
+  var items = List<Text>()
+  for line in panels(frame)[1] {
+    for piece in line.split_text(" · ") {
+      item = " {piece}".cut_text(" in ").1.map(rest => copy rest) else copy piece
+      if item == "…" or item.cut(':').0.to_int() is some(year) and year > 1900 { items.push(item) }
+    }
+  }
+
+  items
+}
+
+test "every figure of a district can be read in full, beside its own year" (
+  size: (Columns, Rows),
+  more_years: Amount,
+  drawn: List<Count?>,
+  unrelated: Amount,
+  padding: (Padding, Padding, Padding),
+) {
+  (code, name) = (padding.0.after("7"), padding.1.after("Ashby"))
+  counts = drawn + [some(Count(5))]
+  var rows = "", expected = List<Text>()
+  for year in 1901..=1901 + more_years {
+    count = counts[year % counts.size]
+    rows.add("{year},{code},{name},{count.map(known => "{known}") else ""}\n")
+    expected.push("{year}: {count?.with_commas() else "no figure"}")
+  }
+
+  for year in 2001..2001 + unrelated {
+    rows.add("{year},{code},Other{year},1\n")
+    expected.push("{year}: no figure")
+  }
+
+  var tester = Tester.new(history_of([rows], measure: padding.2.after("people")), size)
+  _ = tester.press(["ash\r"])
+  frames = tester.press_to_end("<").reversed()
+  var seen = List<Text>()
+  for index, frame in frames {
+    items = items_in(frame)
+    expect (items.first() == "…") == (index > 0)
+    expect (items.last() == "…") == (index < frames.size - 1)
+    expect names_paging_keys(frame) == (frames.size > 1)
+    expect panels(frame)[1].join(" ").contains("is also used for an unrelated") == (unrelated > 0)
+    seen.append(items.filter(item => item != "…"))
+  }
+
+  expect seen == expected
+  expect tester.press_to_end(">").map(details_in) == frames.map(details_in)
 }

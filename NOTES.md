@@ -10,6 +10,7 @@ None.
 4. No figure is divided or guessed. A total is the sum of whole districts' figures, and if one is missing there's no total.
 5. A code that's reused for an unrelated district doesn't make the two the same place, and the CSV never gives a code to two areas in one year.
 6. Any name that a district has had finds it, and its family tree leads to all of its predecessors and successors.
+7. Every figure of a district can be read in full from its family tree, on one line with its own year.
 
 ## Other rules
 - A district is its code and name together, ignoring case and accents, until a change ends it. So Tân Phú and Tân Phù under one code are one district, and a renaming that the list leaves out shows as two that can't be compared.
@@ -28,4 +29,7 @@ None.
 - An area is named after its districts in the later year.
 - A percentage has one decimal place, with halves rounded away from zero. There's none for growth from zero, and a change that rounds to nothing keeps its sign, as in -0.0.
 - A family tree shows eight generations each way, and each branch once, where it's nearest. "…" marks one that goes on, and stepping to it shows the rest.
+- A district's details show all of its years if they fit, in six lines at most. Otherwise they start with the latest that fit, oldest first, as they do whenever another district is selected or stepped to. "…" marks each end where there are more, and the details' title names `<` and `>`, which do nothing at their ends.
+- Each page of years begins with the figures' heading, as in "population in 1960: …", and the earliest page may be short. A resize keeps the latest year in view, or else the first year of the page that was turned to.
+- Where the figures need the room, their heading is cut to one line, and the note about a reused code to as few as two.
 - The exit code is 1 for a mistake in a file or for years that can't be compared, 2 for a wrong command line, and 130 after Ctrl-C.

@@ -17,7 +17,7 @@ Type `carrow` and press Enter to open its family tree. Then press Tab and pick t
 | Screen | Keys |
 |-|-|
 | Search | Type any name, old or new, or a code. ↑ ↓ choose, Enter opens the family tree, and Esc clears. |
-| Family tree | ← steps to a predecessor and → to a successor. ↑ ↓ and Enter step to any relative, and Backspace steps back. |
+| Family tree | ← steps to a predecessor and → to a successor. ↑ ↓ and Enter step to any relative, and Backspace steps back. If a district's figures don't all fit, `<` shows earlier years and `>` later ones. |
 | Comparison | Enter lists an area's districts, `y` picks other years, `s` sorts, and `p` quits and prints the table as CSV. |
 | Anywhere | Tab switches between browsing and comparing, and Ctrl-Q quits. Outside the search, Esc goes back, `/` starts a new search and `q` quits. |
 

@@ -1,6 +1,7 @@
 // The state of the interface, and what the user can do to it. It knows nothing about drawing.
 import ./areas { Period }
 import ./comparison { Area }
+import ./details { Page }
 import ./family { Direction, Tree }
 import ./history { History, Id }
 import ./report { Order, Report }
@@ -21,7 +22,14 @@ pub fn Search.of(atlas: Atlas, query: Str) -> Search {
 pub fn Search.choice(self) -> Id? { try @matches.get(@selected) }
 
 // An open family tree. `trail` has the districts that the user stepped through to reach it.
-pub data Browser { tree: Frozen<Tree>, selected: Size, trail: List<Id> }
+// `figure_in_view` is the position of one of the selected district's figures, or none for its
+// latest. Unlike a page's number, it means the same after a resize.
+pub data Browser {
+  tree: Frozen<Tree>,
+  selected: Size,
+  trail: List<Id>,
+  figure_in_view: Size? = none,
+}
 
 pub fn Browser.of(past: History, subject: Id, take trail: List<Id> = []) -> Browser {
   tree = Tree.of(past, subject)
@@ -29,6 +37,22 @@ pub fn Browser.of(past: History, subject: Id, take trail: List<Id> = []) -> Brow
 }
 
 pub fn Browser.choice(self) -> Id { @tree.rows[@selected].id }
+
+pub fn Browser.select(edit self, row: Size) {
+  if row != @selected { (@selected, @figure_in_view) = (row, none) }
+}
+
+// Returns which of the selected district's pages is shown. The latest is the first.
+pub fn Browser.page_among(self, pages: [Page]) -> Size {
+  figure = @figure_in_view else return 0
+  pages.find_where(page => page.start <= figure < page.end) else panic("each figure is on a page")
+}
+
+pub fn Browser.turn_page(edit self, pages: [Page], direction: Direction) {
+  next = @page_among(pages) + if direction is :back { 1 } else { -1 }
+  page = pages.get(next) else return
+  @figure_in_view = if next == 0 { none } else { page.start }
+}
 
 pub fn Browser.step_to(edit self, past: History, id: Id) {
   if id != @tree.subject() { self = Browser.of(past, id, @trail + [@tree.subject()]) }

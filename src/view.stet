@@ -2,12 +2,13 @@
 //
 // This runs again after every key, so the state is changed only inside a handler, such as
 // `if ui.is_pressed(…)`.
-part view_area, view_comparison, view_search, view_tree
+part view_area, view_comparison, view_room, view_search, view_tree
 
 import extra/term_ui as ui
 import extra/tui { Run, Style }
-import ./app { App, Atlas, Comparer, Search, YearPicker }
+import ./app { App, Atlas, Browser, Comparer, Search, YearPicker }
 import ./comparison { Area, Side, Totals }
+import ./details { Details }
 import ./family
 import ./history { District, History, Id }
 import ./report { Report }
@@ -19,11 +20,15 @@ const strong = Style { bold: true }
 const warning = Style { color: :yellow }
 
 pub fn show(edit state: App, atlas: Atlas) {
+  ui.with_size((columns, rows) => show_in(edit state, atlas, Room { columns, rows }))
+}
+
+fn show_in(edit state: App, atlas: Atlas, room: Room) {
   ui.label(" Districts Through the Years", style: strong)
   if state.is_comparing {
     comparison_screen(edit state, atlas)
   } else if state.browser is not none {
-    tree_screen(edit state, atlas)
+    tree_screen(edit state, atlas, room)
   } else {
     search_screen(edit state, atlas)
   }

@@ -172,6 +172,8 @@ test "any keys can be pressed on a screen of any size" (choices: List<u8>, colum
     "s",
     "y",
     "/",
+    "<",
+    ">",
   ]
   var tester = Tester.new(example(), (columns % 100 + 1, rows % 30 + 1))
   _ = tester.press(choices.first_items(30).map(choice => keys[choice % keys.size]))
@@ -237,6 +239,55 @@ test "< and > do nothing when no year is hidden" {
     == "Code 101 is also used for an unrelated district: Ashby. population in 2020: 3,850"
   expect not names_paging_keys(frame)
   expect tester.press([each("<", ">")]).text() == frame.text()
+}
+
+// Ashby becomes Ashvale in 1950, and each has 60 years of figures.
+fn long_lived() -> History {
+  var rows = ""
+  for year in 1890..2010 {
+    rows.add("{year},1,{if year < 1950 { "Ashby" } else { "Ashvale" }},{year}\n")
+  }
+
+  history_of([rows], ["1950,rename,1,Ashby,1,Ashvale"])
+}
+
+test "selecting or stepping to another district starts at its latest years" {
+  (keys, latest) = each(
+    (down, "2009: 2,009"),
+    (right, "2009: 2,009"),
+    ("{down}<\r", "2009: 2,009"),
+    ("{down}{up}", "1949: 1,949"),
+    ("{right}<{left}", "1949: 1,949"),
+    ("{right}<{backspace}", "1949: 1,949"),
+    ("/ashby\r", "1949: 1,949"),
+  )
+  var tester = Tester.new(long_lived())
+  expect details_in(tester.press(["ashby\r<"])).ends_with("…")
+  expect details_in(tester.press([keys])).ends_with(latest)
+}
+
+test "a resize keeps the latest year in view, or else the first that was turned to" {
+  (keys, kept) = each(("", "2025: "), ("<>", "2025: "), ("<", "1980: "), ("<<<<", "1960: "))
+  var tester = Tester.new(yearly())
+  expect details_in(tester.press(["ash\r", keys])).contains(kept)
+  for size in [(40, 12), (250, 40), (80, 24)] {
+    tester.session.resize(size)
+    expect details_in(tester.render()).contains(kept)
+  }
+}
+
+test "the years are all shown if they just fit, and otherwise as many as do" {
+  (count, expected) = each((24, 24), (25, 23))
+  var rows = ""
+  for year in 2001..2001 + count { rows.add("{year},1,Ashby,100000\n") }
+  var tester = Tester.new(history_of([rows], measure: "population"))
+  expect details_in(tester.press(["\r"])).count(": 100,000") == expected
+}
+
+test "a district that's in no year says so" {
+  var tester = Tester.new(example(), each((80, 24), (40, 12)))
+  expect panels(tester.press(["west carrow\r<>"]))[1].join(" ")
+    == "It wasn't there in any year that has figures."
 }
 
 type Columns = Int where 40 <= it <= 130

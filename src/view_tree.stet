@@ -3,19 +3,21 @@ part of view
 
 const preview_rows = 9
 
-fn tree_screen(edit state: App, atlas: Atlas) {
+fn tree_screen(edit state: App, atlas: Atlas, room: Room) {
   edit browser = state.browser else panic("a tree is open")
   past = atlas.past
   title = "Family tree of {past.districts[browser.tree.subject()].label.title()}"
   ui.panel(title, padding: (1, 0), () => {
     // Each tree has a list of its own, so that it doesn't start at the last one's scroll position.
     name = "tree {browser.tree.subject()}"
-    browser.selected = ui.list(name, browser.tree.rows.size, browser.selected, index => {
+    selected = ui.list(name, browser.tree.rows.size, browser.selected, index => {
       tree_row(past, browser.tree.rows[index])
     })
+
+    browser.select(selected)
   })
 
-  district_details(past, browser.choice())
+  district_details(edit browser, past, room)
   help([
     ("←", "older"),
     ("→", "newer"),
@@ -58,27 +60,25 @@ fn tree_row(past: History, row: family.Row) {
   ui.styled_text(runs, wraps: false)
 }
 
-fn district_details(past: History, id: Id) {
-  district = past.districts[id]
-  title = "{district.label.title()}, {wording.lifespan(district)}"
-  ui.panel(title, height: :at_most(8), padding: (1, 0), () => {
-    unrelated = family.unrelated_with_same_code(past, id)
-    if not unrelated.is_empty() {
-      others = unrelated.map(other => past.districts[other].label.name[..]).join(", ")
-      ui.text(
-        "Code {district.label.code} is also used for an unrelated district: {others}.",
-        style: warning,
-      )
-    }
+fn district_details(edit browser: Browser, past: History, room: Room) {
+  shown = Details.of(past, browser.choice(), room.panel_columns(), room.detail_rows())
+  pages = shown.pages()
+  page = pages[browser.page_among(pages)]
+  district = past.districts[browser.choice()]
+  var title = "{district.label.title()}, {wording.lifespan(district)}"
+  var height = ui.Length.at_most(room.detail_rows() + 2)
+  if pages.size > 1 {
+    // These keys are named here, since the last row is full at 80 columns.
+    keys = " ─ < > years"
+    title = tui.truncate(title, max(0, room.panel_columns() - tui.display_width(keys))) + keys
+    height = :fixed(room.detail_rows() + 2)  // The tree shouldn't jump at a short page.
+  }
 
-    years = past.years.filter(year => district.exists_in(year))
-    counts = years.map(year => "{year}: {wording.count(district.counts.get(year))}")
-    ui.text(
-      if years.is_empty() {
-        "It wasn't there in any year that has figures."
-      } else {
-        "{past.measure} in {counts.join(" · ")}"
-      }
-    )
+  ui.panel(title, height: height, padding: (1, 0), () => {
+    for line in shown.note { ui.label(line, style: warning) }
+    for line in shown.figure_lines(page) { ui.label(line) }
   })
+
+  if ui.is_pressed(:char('<')) { browser.turn_page(pages, :back) }
+  if ui.is_pressed(:char('>')) { browser.turn_page(pages, :forward) }
 }

@@ -1,0 +1,10 @@
+// How much of the terminal each part of a screen may take. A screen's list gets what's left, so
+// these keep the rest small enough, down to 40 columns by 12 rows.
+part of view
+
+data Room { columns: Size, rows: Size }
+
+// The columns inside a panel's border and padding, which are also all that its title gets.
+fn Room.panel_columns(self) -> Size { max(1, @columns - 4) }
+
+fn Room.detail_rows(self) -> Size { (@rows - 8).clamp(1, 6) }

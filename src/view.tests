@@ -7,6 +7,7 @@ const right = "\x1b[C"
 const left = "\x1b[D"
 const backspace = "\x7f"
 const down = "\x1b[B"
+const end = "\x1b[F"
 const escape = "\x1b"
 
 type Tester { atlas: Atlas, state: App, session: ui.Session }
@@ -35,12 +36,14 @@ fn frame_after(groups: [Str]) -> tui.Frame {
   tester.press(groups)
 }
 
-// The screen's text, with each run of spaces as one.
-fn screen_after(groups: [Str]) -> Text { frame_after(groups).text().words().list().join(" ") }
+// The text, with each run of spaces as one.
+fn squeezed(text: Str) -> Text { text.words().list().join(" ") }
 
-fn selection_after(groups: [Str]) -> Text {
-  ui.highlighted_text(frame_after(groups)).words().list().join(" ")
-}
+fn selection_in(frame: tui.Frame) -> Text { squeezed(ui.highlighted_text(frame)) }
+
+fn screen_after(groups: [Str]) -> Text { squeezed(frame_after(groups).text()) }
+
+fn selection_after(groups: [Str]) -> Text { selection_in(frame_after(groups)) }
 
 test "typing narrows the list of districts, and Esc clears it" {
   expect selection_after([]) == "Ashby 101 until 2004"
@@ -166,7 +169,7 @@ test "any keys can be pressed on a screen of any size" (choices: List<u8>, colum
     right,
     backspace,
     escape,
-    "\x1b[F",
+    end,
     "a",
     "r",
     "s",
@@ -354,4 +357,41 @@ test "every figure of a district can be read in full, beside its own year" (
 
   expect seen == expected
   expect tester.press_to_end(">").map(details_in) == frames.map(details_in)
+}
+
+test "a short terminal shows the year dialog's question and the selected year" {
+  var tester = Tester.new(yearly(), (80, 12))
+  frame = tester.press(["\t", end])
+  expect frame.text().contains("Pick the first year:") and selection_in(frame) == "2025"
+}
+
+test "a short terminal shows the matches" {
+  var tester = Tester.new(example(), (80, 12))
+  screen = squeezed(tester.press(["carrow"]).text())
+  for row in ["│ Carrow 103", "│ Carrow Vale 115", "│ East Carrow 111"] {
+    expect screen.contains(row)
+  }
+
+  expect selection_in(tester.press([down.repeat(3)])) == "West Carrow 112 2012 to 2016"
+  expect tester.press(["\r"]).text().contains("Family tree of West Carrow (112)")
+}
+
+test "a short terminal shows the areas, the total and how many aren't compared" {
+  var tester = Tester.new(example(), (80, each(12, 15)))
+  screen = squeezed(tester.press([compare]).text())
+  expect screen.contains("Carrow Vale + East Carrow 58,600 66,050 +7,450 +12.7")
+  expect screen.contains("Dunmere 13,900") and screen.contains("Hartwell + Newhaven 10,450")
+  expect screen.contains("Total: 110,000 → 119,050") and screen.contains("1 area isn't compared.")
+}
+
+test "the selected area stays in view when the terminal shrinks" {
+  var tester = Tester.new(example())
+  _ = tester.press([compare, down.repeat(5)])
+  tester.session.resize((40, each(12, 18)))
+  frame = tester.render()
+  expect selection_in(frame) == "Ivy … no figure 2,050"
+  expect frame.text().contains("Total: 110,000 → 119,050")
+  expect frame.text().contains("1 area isn't compared.")
+  opened = tester.press(["\r"]).text()
+  expect opened.contains("╭ Ivy Cross ") and opened.contains("Total: no figure → 2,050")
 }

@@ -395,3 +395,174 @@ test "the selected area stays in view when the terminal shrinks" {
   opened = tester.press(["\r"]).text()
   expect opened.contains("╭ Ivy Cross ") and opened.contains("Total: no figure → 2,050")
 }
+
+// A country in which any list can be long, and any name, code or total wide. `merged` districts
+// become one, and `steady` ones never change. Each name begins with a word of its own.
+data Crowd { merged: Amount, steady: Amount, more_years: Amount, count: Count, padding: Padding }
+
+fn Crowd.cells(self, code: Int, number: Int) -> Text {
+  "{@padding.after("{code}")},{@padding.after("D{number.zero_pad(3)}")}"
+}
+
+fn Crowd.history(self) -> History {
+  // The first reuses a merged district's code. Neither it nor the second can be compared.
+  var rows = "1902,{@cells(1, 998)},1\n1901,{@cells(999, 999)},\n", mergers = ""
+  for year in 1902..=1902 + @more_years { rows.add("{year},{@cells(0, 0)},{@count / 2}\n") }
+  for number in 1..=2 + @merged {
+    rows.add("1901,{@cells(number, number)},{@count / 100}\n")
+    mergers.add("1902,merger,{@cells(number, number)},{@cells(0, 0)}\n")
+  }
+
+  for number in 100..100 + @steady {
+    rows.add("1901,{@cells(number, number)},5\n1902,{@cells(number, number)},6\n")
+  }
+
+  history_of([rows], [mergers], @padding.after("people"))
+}
+
+// What a screen has to show. `choice` is the name or the year that Enter would act on, and `lines`
+// are the rows of its list that are in view.
+data Listing { count: Size, choice: Text, lines: List<Text>, kept: List<Text> }
+
+// The lines of the first panel, from `first` up to a blank one or a rule.
+fn list_lines(frame: tui.Frame, first: Size) -> List<Text> {
+  lines = panels(frame)[0]
+  rest = lines[min(first, lines.size)..]
+  copy rest[..(rest.find_where(line => line.is_empty() or line.starts_with("─")) else rest.size)]
+}
+
+fn Tester.listing(self, frame: tui.Frame) -> Listing {
+  past = @atlas.past
+  if @state.picker is some(picker) {
+    question = picker.first.map(year => "Compare {year} with:") else "Pick the first year:"
+    return Listing {
+      count: past.years.size,
+      choice: "{past.years[picker.selected]}",
+      lines: frame.text()
+        .lines()
+        .filter(line => line.contains("│    19") or line.contains("✓ 19"))
+        .map(line => copy line),
+      kept: [question, "↑↓ choose Enter pick Esc cancel"],
+    }
+  }
+
+  if @state.is_comparing and @state.comparer is some(comparer) {
+    return comparison_listing(past, comparer, frame)
+  }
+
+  if @state.browser is some(browser) {
+    label = past.districts[browser.choice()].label
+    var kept: List<Text> = ["← older → newer Enter step to Bksp back / find Tab compare q quit"]
+    if past.districts.count(other => other.label.code == label.code) > 1 {
+      kept.push("is also used for an unrelated")
+    }
+
+    return Listing {
+      count: browser.tree.rows.size,
+      choice: label.name,
+      lines: list_lines(frame, 0),
+      kept,
+    }
+  }
+
+  Listing {
+    count: @state.search.matches.size,
+    choice: past.districts[@state.search.matches[@state.search.selected]].label.name,
+    lines: list_lines(frame, 3),
+    kept: ["↑↓ choose Enter family tree Esc clear Tab compare years Ctrl-Q quit"],
+  }
+}
+
+fn comparison_listing(past: History, comparer: Comparer, frame: tui.Frame) -> Listing {
+  (area, report, lines) = (comparer.area(), comparer.report, list_lines(frame, 1))
+  if comparer.member is some(member) {
+    total = "Total: {wording.count(area.before.total)} → {wording.count(area.after.total)}"
+    return Listing {
+      count: area.members.size,
+      choice: past.districts[area.members[member]].label.name,
+      lines,
+      kept: [total, "Enter family tree Esc all areas / find Tab browse q quit"],
+    }
+  }
+
+  var kept: List<Text> = ["Enter districts y years s sort p print CSV / find Tab browse q quit"]
+  gap = if frame.rows < 24 { "aren't compared." } else { "lack a figure, and aren't compared." }
+  kept.push("{report.incomplete_count} areas {gap}")
+  if report.incomplete_count < report.areas.size {
+    kept.push("Total: {report.overall.before.with_commas()} → {report.overall.after.with_commas()}")
+  }
+
+  Listing { count: report.areas.size, choice: area.name, lines, kept }
+}
+
+fn Tester.check_screen(edit self) {
+  frame = @render()
+  listing = @listing(frame)
+  screen = squeezed(frame.text().replace("│", " "))
+  for text in listing.kept { expect screen.contains(text) }
+  expect listing.lines.size >= min(listing.count, if frame.columns >= 80 { 3 } else { 1 })
+
+  // Wide figures can leave a row no room for its name, which then has to be just below the list.
+  (selection, name) = (selection_in(frame), listing.choice.first_bytes(4))
+  expect not selection.is_empty() and listing.lines.any(line => squeezed(line).contains(selection))
+  is_cut = selection.cut_text("…") is (start, some(_)) and name.starts_with(start)
+  expect selection.contains(name)
+    or is_cut and (screen.contains("─ {name}") or screen.contains("╯ ╭ {name}"))
+
+  if @state.browser is not none and not @state.is_comparing and @state.picker is none {
+    expect items_in(frame).any(item => item != "…")
+  }
+}
+
+table Move  | keys: Str {
+  previous  | "\x1b[A"
+  next      | "\x1b[B"
+  next_page | "\x1b[6~"
+  first     | "\x1b[H"
+  last      | "\x1b[F"
+}
+
+type Action = move(Move) | resize(Columns, Rows)
+type Actions = List<Action> where it.size <= 4
+
+// These go to the matches, a tree, each of the two years, the areas and an area's districts.
+const tour: List<Text> = ["d", "\r", "\t", "\r", "\r", "\x1b[H\r"]
+
+fn check_tour(crowd: Crowd, size: (Int, Int), actions: [Action]) {
+  var tester = Tester.new(crowd.history(), size)
+  tester.check_screen()
+  for keys in tour {
+    tester.session.send_keys(keys)
+    tester.check_screen()
+    for action in actions {
+      match action {
+        :move(move) => tester.session.send_keys(move.keys)
+        :resize(columns, rows) => tester.session.resize((columns, rows))
+      }
+
+      tester.check_screen()
+    }
+  }
+}
+
+test "from 40 by 12 up, every screen shows its selected row and all that has to stay" (
+  crowd: Crowd,
+  size: (Columns, Rows),
+  actions: Actions,
+) {
+  check_tour(crowd, size, actions)
+}
+
+test "the most crowded screens fit at every height" {
+  crowd = Crowd {
+    merged: 14,
+    steady: 14,
+    more_years: 30,
+    count: Int.max_value(),
+    padding: :unbroken,
+  }
+
+  (columns, rows) = (each(40, 80), each(12..25))
+  shrinking: List<Action> = [:resize(80, 30), :move(:last), :resize(columns, rows), :move(:first)]
+  check_tour(crowd, (columns, rows), shrinking)
+}

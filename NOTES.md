@@ -11,6 +11,8 @@ None.
 5. A code that's reused for an unrelated district doesn't make the two the same place, and the CSV never gives a code to two areas in one year.
 6. Any name that a district has had finds it, and its family tree leads to all of its predecessors and successors.
 7. Every figure of a district can be read in full from its family tree, on one line with its own year.
+8. From 40 columns by 12 rows up, and after a resize too, every list shows its selected row, which is the one that Enter acts on. From 80 by 12 up it shows at least three rows, or all if it has fewer.
+9. At those sizes these always stay: the keys, the year dialog's question, the overall total, how many areas aren't compared, at least one line of a district's figures, and that its code is reused.
 
 ## Other rules
 - A district is its code and name together, ignoring case and accents, until a change ends it. So Tân Phú and Tân Phù under one code are one district, and a renaming that the list leaves out shows as two that can't be compared.
@@ -32,4 +34,6 @@ None.
 - A district's details show all of its years if they fit, in six lines at most. Otherwise they start with the latest that fit, oldest first, as they do whenever another district is selected or stepped to. "…" marks each end where there are more, and the details' title names `<` and `>`, which do nothing at their ends.
 - Each page of years begins with the figures' heading, as in "population in 1960: …", and the earliest page may be short. A resize keeps the latest year in view, or else the first year of the page that was turned to.
 - Where the figures need the room, their heading is cut to one line, and the note about a reused code to as few as two.
+- Under 24 rows, the warning about areas that aren't compared takes one line, and the search's tree preview shrinks, until under 16 it goes. Under 20, the program's title and the comparison's lower panel go.
+- Wide figures can leave a table no room for names. So the separator below it names the selected area when the lower panel has gone, and an area's selected district under 80 columns.
 - The exit code is 1 for a mistake in a file or for years that can't be compared, 2 for a wrong command line, and 130 after Ctrl-C.

@@ -1,5 +1,5 @@
 # Districts Through the Years
-Browses districts through mergers, splits and renamings, and finds the smallest areas that can fairly be compared between two years. It runs in a terminal, and never changes a file.
+Browses districts through mergers, splits and renamings, and finds the smallest areas that can fairly be compared between two years. It runs in a terminal of 40 columns by 12 rows or more, and never changes a file.
 
     stet build
     tmp/main example/figures.csv example/changes.csv

@@ -24,13 +24,13 @@ pub fn show(edit state: App, atlas: Atlas) {
 }
 
 fn show_in(edit state: App, atlas: Atlas, room: Room) {
-  ui.label(" Districts Through the Years", style: strong)
+  if not room.is_short() { ui.label(" Districts Through the Years", style: strong) }
   if state.is_comparing {
-    comparison_screen(edit state, atlas)
+    comparison_screen(edit state, atlas, room)
   } else if state.browser is not none {
     tree_screen(edit state, atlas, room)
   } else {
-    search_screen(edit state, atlas)
+    search_screen(edit state, atlas, room)
   }
 
   if ui.is_pressed(:tab) {
@@ -38,7 +38,7 @@ fn show_in(edit state: App, atlas: Atlas, room: Room) {
   }
 
   if ui.is_pressed(:char('q'), mods: :ctrl) { ui.quit() }
-  year_dialog(edit state, atlas.past)
+  year_dialog(edit state, atlas.past, room)
 }
 
 // The last row, which lists each key and what it does.
@@ -48,6 +48,16 @@ fn help(keys: [(Str, Str)]) {
     Run { text: "{action} ", style: muted },
   ])
   ui.styled_text(runs)
+}
+
+// A separator that names the selected row of the table above it, whose figures may have left no
+// room for the name.
+fn named_separator(name: Str, room: Room) {
+  rest = "─".repeat(max(0, room.panel_columns() - tui.display_width("─ {name} ")))
+  ui.styled_text(
+    [Run { text: "─", style: muted }, Run { text: " {name} " }, Run { text: rest, style: muted }],
+    wraps: false,
+  )
 }
 
 // The keys of every screen that has no text to type in.

@@ -1,7 +1,7 @@
 // The screen that lists one area's districts, including those that came and went between the years.
 part of view
 
-fn area_screen(edit state: App, atlas: Atlas) {
+fn area_screen(edit state: App, atlas: Atlas, room: Room) {
   edit comparer = state.comparer else panic("two years have been chosen")
   edit selected = comparer.member else panic("an area is open")
   past = atlas.past
@@ -24,7 +24,8 @@ fn area_screen(edit state: App, atlas: Atlas) {
       }
     })
 
-    ui.separator()
+    name = past.districts[area.members[selected]].label.title()
+    if room.is_narrow() { named_separator(name, room) } else { ui.separator() }
     ui.text(
       "Total: {wording.count(area.before.total)} → {wording.count(area.after.total)}",
       style: strong,

@@ -1,14 +1,14 @@
 // The dialog for choosing two years, and the screen that compares them.
 part of view
 
-fn year_dialog(edit state: App, past: History) {
+fn year_dialog(edit state: App, past: History, room: Room) {
   if state.picker is none { return }
   ui.dialog("years", "Compare two years", width: :fixed(44), () => {
     if past.years is [only] {
       ui.text("That takes figures for two years, and only {only} has any.")
       help([("Esc", "cancel")])
     } else {
-      if edit state.picker is some(picker) { year_list(edit picker, past.years) }
+      if edit state.picker is some(picker) { year_list(edit picker, past.years, room) }
       help([("↑↓", "choose"), ("Enter", "pick"), ("Esc", "cancel")])
       if ui.is_pressed(:enter) { state.pick_year(past) }
     }
@@ -18,22 +18,22 @@ fn year_dialog(edit state: App, past: History) {
   })
 }
 
-fn year_list(edit picker: YearPicker, years: [Year]) {
+fn year_list(edit picker: YearPicker, years: [Year], room: Room) {
   ui.label(
     if picker.first is some(first) { "Compare {first} with:" } else { "Pick the first year:" }
   )
-  height: ui.Length = :fixed(min(years.size, 12))
+  height: ui.Length = :fixed(min(years.size, room.year_rows()))
   picker.selected = ui.list("year", years.size, picker.selected, height: height, index => {
     ui.label(" {if picker.first == years[index] { "✓" } else { " " }} {years[index]}")
   })
 }
 
-fn comparison_screen(edit state: App, atlas: Atlas) {
+fn comparison_screen(edit state: App, atlas: Atlas, room: Room) {
   edit comparer = state.comparer else panic("two years have been chosen")
   past = atlas.past
-  if comparer.member is not none { return area_screen(edit state, atlas) }
-  area_table(edit comparer, past)
-  area_summary(past, comparer.report, comparer.area())
+  if comparer.member is not none { return area_screen(edit state, atlas, room) }
+  area_table(edit comparer, past, room)
+  if not room.is_short() { area_summary(past, comparer.report, comparer.area()) }
   help([
     ("Enter", "districts"),
     ("y", "years"),
@@ -61,7 +61,7 @@ fn number_column(title: Str) -> ui.TableColumn {
   ui.TableColumn { title, width: :fit, align: :right }
 }
 
-fn area_table(edit comparer: Comparer, past: History) {
+fn area_table(edit comparer: Comparer, past: History, room: Room) {
   report = comparer.report
   (earlier, later) = ("{report.period.earlier}", "{report.period.later}")
   columns = [
@@ -82,8 +82,8 @@ fn area_table(edit comparer: Comparer, past: History) {
       comparer.selected,
       (row, column) => { area_cell(report.areas[row], column) },
     )
-    ui.separator()
-    overall_totals(report)
+    if room.is_short() { named_separator(comparer.area().name, room) } else { ui.separator() }
+    overall_totals(report, room)
   })
 }
 
@@ -116,7 +116,7 @@ fn trend_style(totals: Totals?) -> Style {
   }
 }
 
-fn overall_totals(report: Report) {
+fn overall_totals(report: Report, room: Room) {
   overall = report.overall
   if report.incomplete_count < report.areas.size {
     percent = wording.percent(overall).map(number => ", {number}%") else ""
@@ -124,8 +124,11 @@ fn overall_totals(report: Report) {
     ui.text("Total: {counts} ({wording.change(overall)}{percent})", style: strong)
   }
 
-  if report.incomplete_count > 0 {
+  if report.incomplete_count == 0 { return }
+  if room.fits_whole_warning() {
     ui.text(wording.gap_warning(report.incomplete_count), style: warning)
+  } else {
+    ui.label(wording.brief_gap_warning(report.incomplete_count), style: warning)
   }
 }
 

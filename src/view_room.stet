@@ -8,3 +8,15 @@ data Room { columns: Size, rows: Size }
 fn Room.panel_columns(self) -> Size { max(1, @columns - 4) }
 
 fn Room.detail_rows(self) -> Size { (@rows - 8).clamp(1, 6) }
+
+fn Room.preview_rows(self) -> Size { (@rows - 15).clamp(0, 9) }
+
+// The dialog's border, question and keys take four rows.
+fn Room.year_rows(self) -> Size { (@rows - 4).clamp(1, 12) }
+
+fn Room.fits_whole_warning(self) -> Bool { @rows >= 24 }
+
+// A short terminal goes without the program's title and the comparison's lower panel.
+fn Room.is_short(self) -> Bool { @rows < 20 }
+
+fn Room.is_narrow(self) -> Bool { @columns < 80 }

@@ -7,7 +7,7 @@ const match_columns = [
   ui.TableColumn { title: "Years", width: :fixed(12) },
 ]
 
-fn search_screen(edit state: App, atlas: Atlas) {
+fn search_screen(edit state: App, atlas: Atlas, room: Room) {
   ui.panel("Find a district", height: :fill, padding: (1, 0), () => {
     var query = copy state.search.query
     is_entered =
@@ -20,7 +20,7 @@ fn search_screen(edit state: App, atlas: Atlas) {
   })
 
   if not state.search.query.is_empty() and state.search.choice() is some(id) {
-    tree_preview(atlas.past, id)
+    tree_preview(atlas.past, id, room.preview_rows())
   }
 
   help([

@@ -1,8 +1,6 @@
 // The screen that shows a district's family tree.
 part of view
 
-const preview_rows = 9
-
 fn tree_screen(edit state: App, atlas: Atlas, room: Room) {
   edit browser = state.browser else panic("a tree is open")
   past = atlas.past
@@ -37,7 +35,8 @@ fn tree_screen(edit state: App, atlas: Atlas, room: Room) {
 }
 
 // Shows the rows around the district, while its name is being typed.
-fn tree_preview(past: History, id: Id) {
+fn tree_preview(past: History, id: Id, preview_rows: Size) {
+  if preview_rows == 0 { return }
   tree = family.Tree.of(past, id)
   first = max(0, min(tree.subject_row - preview_rows / 2, tree.rows.size - preview_rows))
   ui.panel("Family tree", height: :at_most(preview_rows + 2), padding: (1, 0), () => {

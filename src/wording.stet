@@ -34,3 +34,9 @@ pub fn gap_warning(area_count: Size) -> Text {
     area_count.with_noun("area lacks a figure, and isn't", "areas lack a figure, and aren't")
   "{subject} compared. If that's because a change isn't listed, other areas may be wrong too."
 }
+
+// This is for one line. The count comes first, since a narrow screen cuts off the rest.
+pub fn brief_gap_warning(area_count: Size) -> Text {
+  subject = area_count.with_noun("area isn't", "areas aren't")
+  "{subject} compared. If a change isn't listed, others may be wrong."
+}

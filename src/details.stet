@@ -10,12 +10,25 @@ const min_note_lines = 2
 // The figures from `start` up to `end`, which isn't included.
 pub data Page { start: Size, end: Size }
 
-// `note` has the lines about a reused code, and `lead` those that the figures follow on from. Each
-// of `figures` is a year with its figure, and is never broken across lines.
+// A year with its figure, or the mark for more of them. It's never broken across lines.
+data Item { text: Text, width: Size }
+
+fn Item.of(text: Str) -> Item { Item { text, width: tui.display_width(text) } }
+
+const more = Item.of("…")
+
+// What comes before an item.
+table Gap  | text: Str | width: Size {
+  space    | " "       | 1
+  dot      | " · "     | 3
+  new_line | "\n"      | 0
+}
+
+// `note` has the lines about a reused code, and `lead` those that the figures follow on from.
 pub type Details {
   pub readonly note: List<Text>,
   lead: List<Text>,
-  figures: List<Text>,
+  figures: List<Item>,
   columns: Size,
   rows: Size,
 }
@@ -34,7 +47,7 @@ pub fn Details.of(past: History, id: Id, columns: Size, rows: Size) -> Details {
   var details = Details {
     note: reuse_note(past, id, columns),
     lead: wrap(lead, columns),
-    figures: years.map(year => "{year}: {wording.count(district.counts.get(year))}"),
+    figures: years.map(year => Item.of("{year}: {wording.count(district.counts.get(year))}")),
     columns,
     rows,
   }
@@ -68,26 +81,34 @@ fn wrap(text: Str, columns: Size) -> List<Text> {
     .map(runs => copy runs.map(run => run.text[..]).join("").trim_end())
 }
 
-// The lead and the page's figures, with "…" at each end where there are more.
-pub fn Details.figure_lines(self, page: Page) -> List<Text> {
-  var items = @figures[page.start..page.end].map(figure => figure[..])
-  if page.start > 0 { items.insert(0, "…") }
-  if page.end < @figures.size { items.push("…") }
-
-  var lines = copy @lead
-  for index, item in items {
-    longer = "{lines[lines.size - 1]}{if index == 0 { " " } else { " · " }}{item}"
-    if tui.display_width(longer) <= @columns {
-      lines[lines.size - 1] = longer
-    } else {
-      lines.push(item)
-    }
+// Goes through the page's figures, with "…" at each end where there are more. It builds no text,
+// since finding the pages calls it for every year.
+fn Details.lay_out(self, page: Page, put: fn(Gap, Item)) {
+  first = max(0, page.start - 1)
+  var column = tui.display_width(@lead[@lead.size - 1])
+  for at in first..min(page.end + 1, @figures.size) {
+    item = if page.start <= at < page.end { @figures[at] } else { more }
+    var gap = if at == first { Gap.space } else { Gap.dot }
+    if column + gap.width + item.width > @columns { (gap, column) = (:new_line, 0) }
+    column += gap.width + item.width
+    put(gap, item)
   }
-
-  lines
 }
 
-fn Details.excess_lines(self, page: Page) -> Int { @note.size + @figure_lines(page).size - @rows }
+pub fn Details.figure_lines(self, page: Page) -> List<Text> {
+  var text = @lead.join("\n")
+  @lay_out(page, (gap, item) => text.add(gap.text + item.text))
+  text.lines().map(line => copy line)
+}
+
+fn Details.excess_lines(self, page: Page) -> Int {
+  var lines = @note.size + @lead.size
+  @lay_out(page, (gap, _) => {
+    if gap is :new_line { lines += 1 }
+  })
+
+  lines - @rows
+}
 
 // The latest page comes first. Each has as many figures as fit, and one even if none does.
 pub fn Details.pages(self) -> List<Page> {

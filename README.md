@@ -74,7 +74,8 @@ These go by years, so the order of the changes within one year is only tested. S
 **In browsing:**
 - A district is among the matches for its own name or code. Tidying the spaces in what's typed, ignoring case and accents, and the order of the matches are only tested.
 - A family tree has all of a district's own predecessors and successors, and all of theirs in turn except after a "…". It has nobody who isn't a predecessor or a successor. That it goes a full eight generations is only tested.
+- Dividing a district's list of figures into pages skips and repeats none. Making that list, fitting each page on the screen, and turning the pages are only tested.
 
-**Also only tested:** reading the CSV files, which files are accepted and which refused, that no district is made up, that the CSV has each code in just its own area, the order of the areas, the note about a reused code, the keys, and how the screens and the CSV show all of the above. A year whose total is too large to count is refused, and each sum is checked for overflow at run time as well.
+**Also only tested:** reading the CSV files, which files are accepted and which refused, that no district is made up, that the CSV has each code in just its own area, the order of the areas, the note about a reused code, the keys, what stays in view in a small terminal, and how the screens and the CSV show all of the above. A year whose total is too large to count is refused, and each sum is checked for overflow at run time as well.
 
-The main tests make random changes to a country of known plots. They reuse codes and names, pass codes between namesakes, put many changes on one date, and leave figures out. Then they check the areas, the printed CSV and the family trees against the plots. test/large.py loads and compares 100,000 districts, which takes about a second.
+The main tests make random changes to a country of known plots. They reuse codes and names, pass codes between namesakes, put many changes on one date, and leave figures out. Then they check the areas, the printed CSV and the family trees against the plots. Others read back every figure and tour every list, at random sizes from 40 by 12 up, with long names and huge counts. test/large.py loads and compares 100,000 districts, which takes about a second.

@@ -13,6 +13,9 @@ None.
 7. Every figure of a district can be read in full from its family tree, on one line with its own year.
 8. From 40 columns by 12 rows up, and after a resize too, every list shows its selected row, which is the one that Enter acts on. From 80 by 12 up it shows at least three rows, or all if it has fewer.
 9. At those sizes these always stay: the keys, the year dialog's question, the overall total, how many areas aren't compared, at least one line of a district's figures, and that its code is reused.
+10. Every missing row of the two years is listed as a doubt exactly once, and nothing else is.
+11. Just the compared areas that hold a lookalike are suspect, on the screen and in the CSV.
+12. A lookalike is only a hint. It never joins districts, or changes an area, a total or a family tree.
 
 ## Other rules
 - A district is its code and name together, ignoring case and accents, until a change ends it. So Tân Phú and Tân Phù under one code are one district, and a renaming that the list leaves out shows as two that can't be compared.
@@ -36,4 +39,10 @@ None.
 - Where the figures need the room, their heading is cut to one line, and the note about a reused code to as few as two.
 - Under 24 rows, the warning about areas that aren't compared takes one line, and the search's tree preview shrinks, until under 16 it goes. Under 20, the program's title and the comparison's lower panel go.
 - Wide figures can leave a table no room for names. So the separator below it names the selected area when the lower panel has gone, and an area's selected district under 80 columns.
+- Under 80 columns, the table of areas has no Change column. Under 24 rows, it doesn't say how many areas are suspect, but each keeps its `?`.
+- In the order of doubts, only the name ignores case and accents. Codes go by their exact text, so 10 is before 9, and B before a.
+- A doubt's name is spelled as in its family tree, and a lookalike's as in its own row. A blank row can be a lookalike.
+- The list of doubts opens at its first row, and stays open until Esc. Meanwhile Tab returns to it from any tree or search, and the selected area stays as it was.
+- A row with several bad cells is reported for the first: its year, district and then count, or its date, kind, old district and then new one.
+- A file that's missing or isn't UTF-8, or figures with no rows, are one mistake, and the other file is still checked. A total that's too large to count is a clash between rows.
 - The exit code is 1 for a mistake in a file or for years that can't be compared, 2 for a wrong command line, and 130 after Ctrl-C.

@@ -20,7 +20,7 @@ pub fn parse(text: Str) -> List<Change> {
   (date_column, kind_column) = (source.column("date"), source.column("change"))
   (old_code, old_name) = (source.column("old_code"), source.column("old_name"))
   (new_code, new_name) = (source.column("new_code"), source.column("new_name"))
-  source.rows.map(row => Change {
+  source.parse_rows(row => Change {
     line: row.line,
     date: parse_date(row, date_column),
     kind: parse_kind(row, kind_column),

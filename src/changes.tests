@@ -1,8 +1,9 @@
+import ./samples
+
 const headings = "date,change,old_code,old_name,new_code,new_name\n"
 
 fn refusal(text: Str) -> Text {
-  _ = parse(text) catch e { return "{e.line}: {e.message}" }
-  "accepted"
+  samples.refusal_of(() => { _ = parse(text) })
 }
 
 test "a row has a date, a kind, an old district and a new one" {

@@ -13,10 +13,13 @@ pub type Figures { pub readonly measure: Text, pub readonly rows: List<Figure> }
   // A code has one row in a year, so no figure can overwrite another.
   claim @rows.all_distinct(row => (row.year, row.district.code))
 
+// A file whose cells are all good, though its rows may still clash with each other.
+pub data Unchecked { measure: Text, rows: List<Figure> }
+
 const label_headings = ["year", "code", "name"]
 
 // `heading` chooses the column of counts, and is needed only if there are several.
-pub fn parse(text: Str, heading: Str? = none) -> Figures {
+pub fn parse(text: Str, heading: Str? = none) -> Unchecked {
   source = sheet.parse(text)
   (year_column, code_column) = (source.column("year"), source.column("code"))
   (name_column, count_column) = (source.column("name"), find_count_column(source, heading))
@@ -25,18 +28,22 @@ pub fn parse(text: Str, heading: Str? = none) -> Figures {
     fail Mistake { line: 1, message: "the heading of the figures has a control character in it" }
   }
 
-  var rows = List<Figure>()
-  for row in source.rows {
+  rows = source.parse_rows(row => {
     year = sheet.parse_year(row.cells[year_column])
       else fail row.mistake("\"{row.cells[year_column]}\" isn't a year")
     district = row.label(code_column, name_column)
-    rows.push(Figure { line: row.line, year, district, count: parse_count(row, count_column) })
-  }
+    Figure { line: row.line, year, district, count: parse_count(row, count_column) }
+  })
 
   if rows.is_empty() { fail Mistake { line: 1, message: "there are no figures" } }
-  check_codes_are_unique(rows)
-  check_totals_fit(rows)
-  Figures { measure, rows }
+  Unchecked { measure, rows }
+}
+
+// Fails at the first clash between rows.
+pub fn Unchecked.check(take self) -> Figures {
+  check_codes_are_unique(@rows)
+  check_totals_fit(@rows)
+  Figures { measure: @measure, rows: @rows }
 }
 
 fn find_count_column(source: Sheet, heading: Str?) -> Size {

@@ -1,8 +1,9 @@
+import ./samples
+
 const headings = "year,code,name,population\n"
 
 fn refusal(text: Str, heading: Str? = none) -> Text {
-  _ = parse(text, heading) catch e { return "{e.line}: {e.message}" }
-  "accepted"
+  samples.refusal_of(() => { _ = parse(text, heading).check() })
 }
 
 test "a row has a year, a district and a count, which may be blank" {

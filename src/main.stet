@@ -15,7 +15,7 @@ import ./figures
 import ./history { History }
 import ./printout
 import ./report { Report }
-import ./sheet { Mistake, Year }
+import ./sheet { BadRows, Mistake, Year }
 import ./view
 import ./wording
 
@@ -39,24 +39,43 @@ Options is cli.Cli {
 // How long the program has to finish after a signal such as SIGTERM.
 const time_to_stop = 5s
 
+// Any further mistakes in the files are only counted.
+const max_messages = 50
+
 type Failure { message: LogLine }
 
-fn read_file(file: cli.File) -> Text {
-  io.read_text(file.path()) catch e { fail Failure { message: "{e}" } }
-}
+// All that's wrong with the two files, short of clashes between their rows.
+type BadFiles { failures: List<Failure> }
 
 fn mistake_in(file: cli.File, mistake: Mistake) -> Failure {
   place = "{file.path().display()}, line {mistake.line}"
   Failure { message: system.unquoted_line("{place}: {mistake.message}") }
 }
 
-fn load(options: Options) -> History {
-  (figures_text, changes_text) = (read_file(options.figures), read_file(options.changes))
-  loaded = figures.parse(figures_text, options.column) catch e {
-    fail mistake_in(options.figures, e)
-  }
+// Returns none if anything's wrong with the file, and adds that to `failures`.
+fn read_file<T: Owned>(
+  file: cli.File,
+  edit failures: List<Failure>,
+  parse: fn(Str) -> T fails Mistake | BadRows,
+) -> T? {
+  some(parse(io.read_text(file.path()))) catch e {
+    match e {
+      io.Error(reason) => failures.push(Failure { message: "{reason}" })
+      Mistake(mistake) => failures.push(mistake_in(file, mistake))
+      BadRows(bad) => for mistake in bad.mistakes { failures.push(mistake_in(file, mistake)) }
+    }
 
-  listed = changes.parse(changes_text) catch e { fail mistake_in(options.changes, e) }
+    none
+  }
+}
+
+fn load(options: Options) -> History {
+  var failures = List<Failure>()
+  figures_read =
+    read_file(options.figures, edit failures, text => figures.parse(text, options.column))
+  changes_read = read_file(options.changes, edit failures, text => changes.parse(text))
+  (some(unchecked), some(listed)) = (figures_read, changes_read) else fail BadFiles { failures }
+  loaded = unchecked.check() catch e { fail mistake_in(options.figures, e) }
   history.build(loaded, listed) catch conflict {
     fail match conflict {
       :in_figures(mistake) => mistake_in(options.figures, mistake)
@@ -121,7 +140,21 @@ fn run(options: Options) -> u8 {
   0
 }
 
+fn log_failures(failures: [Failure]) {
+  for failure in failures.first_items(max_messages) { Log.line("districts: {failure.message}") }
+  more = failures.size - max_messages
+  if more == 1 { Log.line("districts: there is 1 more mistake") }
+  if more > 1 { Log.line("districts: there are {more} more mistakes") }
+}
+
 fn main() -> u8 {
   options = cli.read<Options>("districts") catch e { return cli.report(e) }
-  run(options) catch failure { io.report(1, "districts: {failure.message}") }
+  run(options) catch e {
+    match e {
+      Failure(failure) => log_failures([failure])
+      BadFiles(bad) => log_failures(bad.failures)
+    }
+
+    1
+  }
 }

@@ -129,3 +129,85 @@ test "years that can't be compared are refused" {
   add_arguments(arguments)
   expect main() == code and Stdout.out.is_empty() and Log.lines[0].contains(message)
 }
+
+fn write_files(figure_rows: [Str], change_rows: [Str]) {
+  Fs.files["figures.csv"] = "year,code,name,people\n{figure_rows.join("\n")}".into_bytes()
+  Fs.files["changes.csv"] =
+    "date,change,old_code,old_name,new_code,new_name\n{change_rows.join("\n")}".into_bytes()
+}
+
+fn bad_count_on(line: Int) -> Text {
+  advice = "use digits alone, or a blank if it's unknown"
+  "districts: figures.csv, line {line}: \"n/a\" isn't a count: {advice}"
+}
+
+const fusion = "2015,fusion,1,Ash,2,Birch"
+
+fn fusion_on(line: Int) -> Text {
+  "districts: changes.csv, line {line}: \"fusion\" isn't merger, split or rename"
+}
+
+test "each bad row of both files has one message" {
+  run_as_written()
+  write_files(["2010,1,Ash,n/a", "20x0,2,Birch,x", "2020,2,Birch,3", "2020,2,Birch,4"], [fusion])
+  expect main() == 1 and Stdout.out.is_empty()
+  expect Log.lines
+    == [bad_count_on(2), "districts: figures.csv, line 3: \"20x0\" isn't a year", fusion_on(2)]
+}
+
+test "just the bad rows are reported, wherever they are" (are_bad: List<(Bool, Bool)>) {
+  run_as_written()
+  var figure_rows = "2010,0,Ash,n/a\n", change_rows = ""
+  var in_figures: List<Text> = [bad_count_on(2)], in_changes = List<Text>()
+  for at, (bad_figure, bad_change) in are_bad.first_items(24) {
+    figure_rows.add("2010,1,Ash,{if bad_figure { "n/a" } else { "5" }}\n")
+    change_rows.add("{if bad_change { fusion } else { "2015,merger,1,Ash,2,Birch" }}\n")
+    if bad_figure { in_figures.push(bad_count_on(at + 3)) }
+    if bad_change { in_changes.push(fusion_on(at + 2)) }
+  }
+
+  write_files([figure_rows], [change_rows])
+  expect main() == 1 and Log.lines == in_figures + in_changes
+}
+
+test "after 50 messages, the other mistakes are counted" {
+  run_as_written()
+  (bad_rows, last) = each(
+    (49, "districts: changes.csv, line 1: there's no column headed date"),
+    (50, "districts: there is 1 more mistake"),
+    (60, "districts: there are 11 more mistakes"),
+  )
+  write_files(["2010,1,Ash,n/a\n".repeat(bad_rows)], [])
+  Fs.files["changes.csv"] = copy "change,old_code,old_name,new_code,new_name\n".bytes
+  expect main() == 1
+  expect Log.lines == List.filled_by(min(bad_rows, 50), at => bad_count_on(at + 2)) + [copy last]
+}
+
+test "a file that can't be read has one message, and the other is still checked" {
+  run_as_written()
+  (rows, message) = each(
+    ("2010,1,Ash,n/a\n2010,2,\"Birch,5", "line 3: a quote isn't closed"),
+    ("", "line 1: there are no figures"),
+  )
+  write_files([rows], [fusion])
+  expect main() == 1 and Log.lines == ["districts: figures.csv, {message}", fusion_on(2)]
+}
+
+test "a missing file doesn't hide the other's bad rows" {
+  run_as_written()
+  write_files(["2010,1,Ash,n/a"], [])
+  _ = Fs.files.swap_remove("changes.csv")
+  expect main() == 1 and Log.lines.size == 2
+  expect Log.lines[0] == bad_count_on(2) and Log.lines[1].contains("no such file")
+}
+
+test "clashes are reported one at a time, once neither file has a bad cell" {
+  run_as_written()
+  (rows, clash) = each(
+    ("2010,1,A,1\n2010,1,A,2\n2010,1,A,3", "code 1 already has a row for 2010, on line 2"),
+    ("2010,1,A,{Int.max_value()}\n2010,2,B,1", "the total for 2010 is too large to count"),
+  )
+  (change, expected) = each((fusion, fusion_on(2)), ("", "districts: figures.csv, line 3: {clash}"))
+  write_files([rows], [change])
+  expect main() == 1 and Log.lines == [expected]
+}

@@ -97,7 +97,7 @@ test "whatever the figures have in them, nothing that's printed can control a te
   var file = csv.Writer.for_programs(',')
   file.write_row(["year", "code", "name", cells[0]])
   file.write_row(["2010", cells[1], cells[2], "5"])
-  loaded = figures.parse(file.take_text()) catch _ { return }
+  loaded = figures.parse(file.take_text()).check() catch _ { return }
   for line in printed(history.build(loaded, [])).split('\n') {
     expect not line.char_list().any(each => each is '\u{0}'..='\u{1f}' | '\u{7f}'..='\u{9f}')
   }

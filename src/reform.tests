@@ -6,7 +6,8 @@ fn outcome(rows: [Str], existing: Str = "") -> Text {
     text.add("2015,{kind},{from},{from},{to},{to}\n")
   }
 
-  completed = complete(changes.parse(text), key => existing.contains(key.code)) catch e {
+  listed = changes.parse(text)
+  completed = complete(listed, key => existing.contains(key.code)) catch e {
     return "{e.line}: {e.message}"
   }
 

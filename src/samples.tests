@@ -2,17 +2,18 @@
 import ./changes
 import ./figures
 import ./history { History, Id }
+import ./sheet { BadRows, Mistake }
 
 pub fn history_of(figure_rows: [Str], change_rows: [Str] = [], measure: Str = "people") -> History {
   history.build(
-    figures.parse("year,code,name,{measure}\n{figure_rows.join("\n")}"),
+    figures.parse("year,code,name,{measure}\n{figure_rows.join("\n")}").check(),
     changes.parse("date,change,old_code,old_name,new_code,new_name\n{change_rows.join("\n")}"),
   )
 }
 
 // The county that README.md shows.
 pub fn example() -> History {
-  history.build(figures.parse(example_figures), changes.parse(example_changes))
+  history.build(figures.parse(example_figures).check(), changes.parse(example_changes))
 }
 
 const example_figures: Str = embed "../example/figures.csv"
@@ -28,4 +29,18 @@ pub fn yearly() -> History {
 // Returns the first district to have had this name.
 pub fn id_of(past: History, name: Str) -> Id {
   past.districts.find_where(district => district.label.name == name) else panic("there's no {name}")
+}
+
+// Returns a line for each mistake that `parse` finds.
+pub fn refusal_of(parse: fn() fails Mistake | BadRows) -> Text {
+  parse() catch e {
+    mistakes: List<Mistake> = match e {
+      Mistake(only) => [only]
+      BadRows(bad) => bad.mistakes
+    }
+
+    return mistakes.map(mistake => "{mistake.line}: {mistake.message}").join("\n")
+  }
+
+  "accepted"
 }

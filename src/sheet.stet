@@ -9,6 +9,9 @@ pub type Year = Int where 1 <= it <= 9999
 // Something that's wrong on a line of an input file.
 pub data Mistake { line: Size, message: Text }
 
+// One mistake for each row that has a bad cell, in order of line.
+pub data BadRows { mistakes: List<Mistake> }
+
 // What joins an area's codes in the printout.
 pub const code_separator = "|"
 
@@ -72,6 +75,17 @@ pub fn has_control_char(text: Str) -> Bool {
 pub fn Sheet.column(self, heading: Str) -> Size {
   @headings.find_where(each => each == heading)
     else fail Mistake { line: 1, message: "there's no column headed {heading}" }
+}
+
+// Carries on past a bad row, so that they can all be mended at once.
+pub fn Sheet.parse_rows<T>(self, parse_row: fn(Row) -> T fails Mistake) -> List<T> {
+  var parsed = List<T>(), mistakes = List<Mistake>()
+  for row in @rows {
+    parsed.push(parse_row(row)) catch mistake { mistakes.push(mistake) }
+  }
+
+  if not mistakes.is_empty() { fail BadRows { mistakes } }
+  parsed
 }
 
 pub fn Row.mistake(self, message: Str) -> Mistake { Mistake { line: @line, message } }

@@ -84,12 +84,15 @@ pub spec fn namesakes_take_turns(districts: [District]) -> Bool {
   }
 }
 
-// `years` are those that have figures. They and the links are in order of time.
+// `years` are those that have figures. They and the links are in order of time. `figures` and
+// `changes` are the rows of the two files, as they were read.
 pub type History {
   pub readonly measure: Text,
   pub readonly years: List<Year>,
   pub readonly districts: List<District>,
   pub readonly links: List<Link>,
+  pub readonly figures: List<Figure>,
+  pub readonly changes: List<Change>,
 }
   claim links_are_dated(@districts, @links)
   claim links_are_filed(@districts, @links)
@@ -141,7 +144,7 @@ pub spec fn carries_on(link: Link, row: Change, districts: [District]) -> Bool {
     and (is_same(to.label, row.from) or is_same(to.label, row.to))
 }
 
-pub fn build(loaded: Figures, listed: [Change]) -> History {
+pub fn build(take loaded: Figures, take listed: List<Change>) -> History {
   claim if succeeds { loses_no_figure(result.districts, loaded.rows) }
   claim if succeeds { invents_no_figure(result.districts, loaded.rows) }
   claim if succeeds {
@@ -209,7 +212,14 @@ pub fn build(loaded: Figures, listed: [Change]) -> History {
   years = figures_by_year.keys().sorted()
   prove every year: Year { years.has(year) == figures_by_year.has(year) }
   prove every row in loaded.rows { figures_by_year.has(row.year) }
-  History { measure: loaded.measure, years, districts: builder.districts, links: builder.links }
+  History {
+    measure: loaded.measure,
+    years,
+    districts: builder.districts,
+    links: builder.links,
+    figures: loaded.rows,
+    changes: listed,
+  }
 }
 
 // Each year's changes are in order of date.

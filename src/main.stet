@@ -1,7 +1,7 @@
 // districts FIGURES CHANGES
 //
 // Loads the two files, and shows the districts until the user quits. With --from and --to, it
-// prints the comparison of those years instead.
+// prints the comparison of those years instead, or with --doubts too, that comparison's doubts.
 import cli
 import io
 import screen_io { ScreenIo }
@@ -11,6 +11,7 @@ import extra/term_ui as ui
 import ./app { App, Atlas }
 import ./areas { Period }
 import ./changes
+import ./doubts { Doubt }
 import ./figures
 import ./history { History }
 import ./printout
@@ -26,7 +27,10 @@ data Options {
   column: Text?,  // the heading of the figures to use, if there are several
   from: Year?,    // print the comparison of this year and --to as CSV, with no screen
   to: Year?,      // the other year to compare
-} where (from is none) == (to is none), "--from and --to go together"
+  doubts: Bool,   // print the districts that have no row for --from or --to, and not the areas
+}
+  where (from is none) == (to is none), "--from and --to go together",
+    not doubts or from is not none, "--doubts needs --from and --to"
 
 Options is cli.Cli {
   figures as "FIGURES",
@@ -114,6 +118,12 @@ fn print_report(past: History, printed: Report) {
   }
 }
 
+fn print_doubts(past: History, printed: [Doubt]) {
+  io.write_stdout(printout.doubts_to_csv(past, printed)) catch e {
+    fail Failure { message: "can't print the doubts: {e}" }
+  }
+}
+
 fn period_in(past: History, from: Year, to: Year) -> Period {
   for year in [from, to] {
     if not past.years.has(year) { fail Failure { message: "there are no figures for {year}" } }
@@ -136,7 +146,13 @@ fn browse(atlas: Atlas) -> u8 {
 fn run(options: Options) -> u8 {
   past = load(options)
   (some(from), some(to)) = (options.from, options.to) else return browse(Atlas.of(past))
-  print_report(past, Report.of(past, period_in(past, from, to)))
+  period = period_in(past, from, to)
+  if options.doubts {
+    print_doubts(past, doubts.find(past, period))
+  } else {
+    print_report(past, Report.of(past, period))
+  }
+
   0
 }
 

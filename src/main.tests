@@ -2,6 +2,7 @@
 import sockets { FakeSignals }
 import system { FakeDisk, FakeEnv, FakeLog, FakeStdin, FakeStdout }
 import unix { FakeTerminal }
+import ./samples { example_changes, example_figures, zeros_change, zeros_figures }
 
 const ctrl_q = "\x11"
 
@@ -125,6 +126,9 @@ test "years that can't be compared are refused" {
     ("--from 2010 --to 2015", 1, "there are no figures for 2015"),
     ("--from 2010 --to 2010", 1, "--from and --to are the same year"),
     ("--from 2010", 2, "--from and --to go together"),
+    ("--doubts", 2, "--doubts needs --from and --to"),
+    ("--doubts --to 2020", 2, "--from and --to go together"),
+    ("--doubts --from 2010 --to 2015", 1, "there are no figures for 2015"),
   )
   add_arguments(arguments)
   expect main() == code and Stdout.out.is_empty() and Log.lines[0].contains(message)
@@ -210,4 +214,34 @@ test "clashes are reported one at a time, once neither file has a bad cell" {
   (change, expected) = each((fusion, fusion_on(2)), ("", "districts: figures.csv, line 3: {clash}"))
   write_files([rows], [change])
   expect main() == 1 and Log.lines == [expected]
+}
+
+fn write_example() {
+  Fs.files["figures.csv"] = copy example_figures.bytes
+  Fs.files["changes.csv"] = copy example_changes.bytes
+}
+
+const doubts_heading = "year,code,name,file,line,lookalikes,like_code,like_name,like_line"
+
+const zeros_doubts = """
+  {doubts_heading}
+  2020,01,Ash,figures,2,0,,,
+  2010,1,Ash,changes,2,1,01,Ash,2
+  2010,2,Birch,changes,2,1,02,Birch,3
+  2020,2,Birch,changes,2,1,02,Birch,5
+
+  """
+
+test "--doubts prints the doubts in place of the areas, with no warnings" {
+  run_as_written()
+  write_files([zeros_figures], [zeros_change])
+  add_arguments(each("--doubts --from 2010 --to 2020", "--from 2020 --to 2010 --doubts"))
+  expect main() == 0 and Stdout.out == zeros_doubts and Log.lines.is_empty()
+}
+
+test "--doubts prints only the heading if there are none" {
+  run_as_written()
+  write_example()
+  add_arguments("--doubts --from 2010 --to 2020")
+  expect main() == 0 and Stdout.out == "{doubts_heading}\n" and Log.lines.is_empty()
 }

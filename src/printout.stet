@@ -1,6 +1,8 @@
-// A comparison as CSV, with the codes that a map needs to draw each area in either year.
+// A comparison as CSV, with the codes that a map needs to draw each area in either year, and its
+// doubts as CSV.
 import csv
 import ./comparison { Side }
+import ./doubts { Doubt }
 import ./history { History, Id }
 import ./report { Report }
 import ./sheet { Code, Year, code_separator }
@@ -66,4 +68,27 @@ fn codes(on_map: Map<Id, Code>, side: Side) -> Text {
 // What's unknown is left blank, so that it can't be taken for zero.
 fn number(value: Int?) -> Text {
   if value is some(known) { "{known}" } else { "" }
+}
+
+pub fn doubts_to_csv(past: History, printed: [Doubt]) -> Text {
+  var writer = csv.Writer.for_programs(',', line_ending: :lf)
+  writer.write_row([
+    "year", "code", "name", "file", "line", "lookalikes", "like_code", "like_name", "like_line",
+  ])
+  for doubt in printed {
+    (label, first) = (past.districts[doubt.district].label, doubt.first_lookalike)
+    writer.write_row([
+      "{doubt.year}",
+      label.code,
+      label.name,
+      doubt.place.file.name,
+      "{doubt.place.line}",
+      "{doubt.lookalike_count}",
+      first.map(row => "{row.district.code}") else "",
+      first?.district.name else "",
+      number(first?.line),
+    ])
+  }
+
+  writer.take_text()
 }

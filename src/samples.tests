@@ -16,8 +16,29 @@ pub fn example() -> History {
   history.build(figures.parse(example_figures).check(), changes.parse(example_changes))
 }
 
-const example_figures: Str = embed "../example/figures.csv"
-const example_changes: Str = embed "../example/changes.csv"
+// The example, with some text in either file replaced.
+pub fn example_with(text: Str, replacement: Str) -> History {
+  history.build(
+    figures.parse(example_figures.replace(text, replacement)).check(),
+    changes.parse(example_changes.replace(text, replacement)),
+  )
+}
+
+pub const example_figures: Str = embed "../example/figures.csv"
+pub const example_changes: Str = embed "../example/changes.csv"
+
+// The change's codes have lost their leading zeros.
+pub fn zeros() -> History { history_of([zeros_figures], [zeros_change]) }
+
+pub const zeros_figures = """
+  2010,01,Ash,100
+  2010,02,Birch,200
+  2010,03,Cedar,300
+  2020,02,Birch,330
+  2020,03,Cedar,310
+  """
+
+pub const zeros_change = "2015,merger,1,Ash,2,Birch"
 
 // One district, with a population of 100,000 plus the year for each year from 1960 to 2025.
 pub fn yearly() -> History {

@@ -1,0 +1,127 @@
+import ./printout
+import ./samples { example, example_with, history_of, zeros }
+
+const period = Period { earlier: 2010, later: 2020 }
+
+// The rows that --doubts prints.
+fn listed(past: History) -> List<Text> {
+  printout.doubts_to_csv(past, find(past, period)).lines()[1..].map(line => copy line)
+}
+
+test "a blank row is no doubt" { expect listed(example()).is_empty() }
+
+test "codes that lost their zeros are doubts, and look like the rows that kept them" {
+  expect listed(zeros()) == [
+    "2020,01,Ash,figures,2,0,,,",
+    "2010,1,Ash,changes,2,1,01,Ash,2",
+    "2010,2,Birch,changes,2,1,02,Birch,3",
+    "2020,2,Birch,changes,2,1,02,Birch,5",
+  ]
+}
+
+fn misspelled() -> History { example_with("2020,109,Ivy Cross,", "2020,109,Ivycross,") }
+
+test "two spellings of a name are two doubts" {
+  expect listed(misspelled()) == [
+    "2010,109,Ivycross,figures,26,1,109,Ivy Cross,18",
+    "2020,109,Ivy Cross,figures,10,1,109,Ivycross,26",
+  ]
+}
+
+fn without_merger() -> History { example_with("2014,merger,106,Fenwick,104,Dunmere\n", "") }
+
+test "a merger that isn't listed is a doubt with no lookalike" {
+  expect listed(without_merger()) == ["2020,106,Fenwick,figures,7,0,,,"]
+}
+
+const namesakes = "2010,1,Ash,10\n2010,2,Ash,20\n2010,3,Ash,30\n2020,3,Ash,35\n2020,2,Ash,31"
+
+test "rows with the name are lookalikes only if none has the code" {
+  expect listed(history_of([namesakes])) == ["2020,1,Ash,figures,2,2,3,Ash,5"]
+  expect listed(history_of([namesakes, "2020,001,Elm,5"]))
+    == ["2010,001,Elm,figures,7,1,1,Ash,2", "2020,1,Ash,figures,2,1,001,Elm,7"]
+}
+
+test "a district that lived on through a change points to its row from before it" {
+  past = history_of(["2010,1,A,5", "2010,2,B,6", "2010,3,C,", "2020,3,C,"], ["2015,merger,1,A,2,B"])
+  expect listed(past) == ["2020,2,B,figures,3,0,,,"]
+}
+
+// These are often alike, and their order as text isn't their order as numbers or without case.
+const codes: [Str; 8] = ["1", "01", "10", "9", "0", "00", "a", "A"]
+const names: [Str; 4] = ["ash", "ÄSH", "Birch", "Elm"]
+
+data Named { code: u8, name: u8 }
+data Counted { year: u8, district: Named, is_blank: Bool }
+data Changed { year: u8, kind: u8, from: Named, to: Named }
+
+// The `steady` districts have a figure in both years, so that there are areas to compare.
+data Muddle { counted: List<Counted>, steady: List<Named>, changed: List<Changed> }
+
+fn Named.cells(self) -> Text { "{codes[@code % 8]},{names[@name % 4]}" }
+
+// Leaves out each row that would have the files refused.
+fn Muddle.history(self) -> History {
+  var counted = copy @counted.first_items(8)
+  for district in @steady.first_items(4) {
+    for year in [u8(2), 1] { counted.push(Counted { year, district, is_blank: false }) }
+  }
+
+  var figure_rows = "2010,5,Oak,1\n2020,5,Oak,2\n", change_rows = ""
+  for _, row in Map.of(counted, row => ((row.year % 3, row.district.code % 8), row)) {
+    count = if row.is_blank { "" } else { "5" }
+    figure_rows.add("{2000 + 10 * Int(row.year % 3)},{row.district.cells()},{count}\n")
+  }
+
+  for row in @changed.first_items(4) {
+    kind = ["merger", "split", "rename"][row.kind % 3]
+    line = "{2005 + 5 * Int(row.year % 5)},{kind},{row.from.cells()},{row.to.cells()}\n"
+    _ = history_of([figure_rows], [change_rows + line]) catch _ { continue }
+    change_rows.add(line)
+  }
+
+  history_of([figure_rows], [change_rows])
+}
+
+// What follows is a slow model, which goes through all the rows for each question.
+fn same_name(one: Label, other: Label) -> Bool {
+  text_search.fold(one.name) == text_search.fold(other.name)
+}
+
+fn same_label(one: Label, other: Label) -> Bool { one.code == other.code and same_name(one, other) }
+
+fn model_doubts(past: History) -> List<(Label, Year)> {
+  var found = List<(Label, Year)>()
+  for district in past.districts.sorted_by(each => text_search.fold(each.label.name)) {
+    for year in [period.earlier, period.later] {
+      has_row =
+        past.figures.any(row => row.year == year and same_label(row.district, district.label))
+      if district.exists_in(year) and not has_row { found.push((district.label, year)) }
+    }
+  }
+
+  found.sorted_by(((label, year)) => (copy label.code, year))
+}
+
+fn model_lookalikes(past: History, label: Label, year: Year) -> List<Figure> {
+  rows = past.figures.filter(row => row.year == year)
+  coded = rows.filter(row => row.district.code.pad_start(9, '0') == label.code.pad_start(9, '0'))
+  if coded.is_empty() { rows.filter(row => same_name(row.district, label)) } else { coded }
+}
+
+fn model_place(past: History, label: Label) -> Text {
+  figures = past.figures.filter(row => same_label(row.district, label))
+  if figures.map(row => row.line).min() is some(line) { return "figures,{line}" }
+  changes = past.changes.filter(row => same_label(row.from, label) or same_label(row.to, label))
+  "changes,{changes.map(row => row.line).min() else panic("nothing names it")}"
+}
+
+test "the doubts are those that a search of every row finds" (muddle: Muddle) {
+  past = muddle.history()
+  expect listed(past) == model_doubts(past).map(((label, year)) => {
+    alike = model_lookalikes(past, label, year)
+    first =
+      alike.min_by(row => row.line).map(row => "{row.district.code},{row.district.name},{row.line}")
+    "{year},{label.code},{label.name},{model_place(past, label)},{alike.size},{first else ",,"}"
+  })
+}

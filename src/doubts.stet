@@ -2,6 +2,7 @@
 // no row for it, and the rows that may have been meant for them.
 import text_search
 import ./areas { Period }
+import ./comparison { Area, Side }
 import ./figures { Figure }
 import ./history { History, Id }
 import ./sheet { Label, LabelKey, Year }
@@ -16,12 +17,13 @@ pub data Doubt {
   district: Id,
   year: Year,
   place: Place,
+  likeness: Likeness,
   lookalike_count: Size,
   first_lookalike: Figure?,
 }
 
 // What a doubt has in common with its lookalikes.
-type Likeness = code(Text) | name(Text)
+pub type Likeness = code(Text) | name(Text)
 
 fn by_code(label: Label) -> Likeness { :code(label.code.trim_start_chars("0")) }
 
@@ -42,11 +44,13 @@ fn find_in(past: History, year: Year) -> List<Doubt> {
   (places, alike) = (first_places(past), rows_by_likeness(past.figures, year))
   missing.map(district => {
     label = past.districts[district].label
-    rows = alike.get(by_code(label)) else alike.get(by_name(label))
+    likeness = if alike.has(by_code(label)) { by_code(label) } else { by_name(label) }
+    rows = alike.get(likeness)
     Doubt {
       district,
       year,
       place: places.get(label.key()) else panic("the files name every district"),
+      likeness,
       lookalike_count: rows?.size else 0,
       first_lookalike: rows.map(found => copy past.figures[found[0]]),
     }
@@ -87,4 +91,28 @@ fn rows_by_likeness(rows: [Figure], year: Year) -> Map<Likeness, List<Size>> {
   }
 
   alike
+}
+
+// Returns, for each area, whether it has both totals and adds up a lookalike.
+pub fn find_suspects(
+  past: History,
+  period: Period,
+  found: [Doubt],
+  compared: [Area],
+) -> List<Bool> {
+  if found.is_empty() { return List.filled(compared.size, false) }
+  sought = Set.of(found.map(doubt => (doubt.year, copy doubt.likeness)))
+  compared.map(area => {
+    area.totals() is not none
+      and (has_lookalike(past, area.before, period.earlier, sought)
+        or has_lookalike(past, area.after, period.later, sought))
+  })
+}
+
+// Each district of a side with a total has a row, whose code and name are the district's.
+fn has_lookalike(past: History, side: Side, year: Year, sought: Set<(Year, Likeness)>) -> Bool {
+  side.districts.any(id => {
+    label = past.districts[id].label
+    sought.has((year, by_code(label))) or sought.has((year, by_name(label)))
+  })
 }

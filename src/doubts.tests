@@ -1,4 +1,5 @@
 import ./printout
+import ./report { Order, Report }
 import ./samples { example, example_with, history_of, zeros }
 
 const period = Period { earlier: 2010, later: 2020 }
@@ -6,6 +7,12 @@ const period = Period { earlier: 2010, later: 2020 }
 // The rows that --doubts prints.
 fn listed(past: History) -> List<Text> {
   printout.doubts_to_csv(past, find(past, period)).lines()[1..].map(line => copy line)
+}
+
+// The rows that the printed comparison marks.
+fn suspects(past: History) -> List<Text> {
+  text = printout.to_csv(past, Report.of(past, period))
+  text.lines().filter_map(line => line.strip_suffix(",yes").map(rest => copy rest))
 }
 
 test "a blank row is no doubt" { expect listed(example()).is_empty() }
@@ -19,19 +26,22 @@ test "codes that lost their zeros are doubts, and look like the rows that kept t
   ]
 }
 
-fn misspelled() -> History { example_with("2020,109,Ivy Cross,", "2020,109,Ivycross,") }
-
-test "two spellings of a name are two doubts" {
-  expect listed(misspelled()) == [
+test "two spellings of a name are two doubts, whose areas aren't compared and so aren't suspect" {
+  past = example_with("2020,109,Ivy Cross,", "2020,109,Ivycross,")
+  expect suspects(past).is_empty()
+  expect listed(past) == [
     "2010,109,Ivycross,figures,26,1,109,Ivy Cross,18",
     "2020,109,Ivy Cross,figures,10,1,109,Ivycross,26",
   ]
 }
 
-fn without_merger() -> History { example_with("2014,merger,106,Fenwick,104,Dunmere\n", "") }
-
 test "a merger that isn't listed is a doubt with no lookalike" {
-  expect listed(without_merger()) == ["2020,106,Fenwick,figures,7,0,,,"]
+  past = example_with("2014,merger,106,Fenwick,104,Dunmere\n", "")
+  expect listed(past) == ["2020,106,Fenwick,figures,7,0,,,"]
+
+  // So an area can be wrong without being suspect.
+  expect suspects(past).is_empty()
+  expect printout.to_csv(past, Report.of(past, period)).contains("\nDunmere,104,104,11800,12650,")
 }
 
 const namesakes = "2010,1,Ash,10\n2010,2,Ash,20\n2010,3,Ash,30\n2020,3,Ash,35\n2020,2,Ash,31"
@@ -40,6 +50,17 @@ test "rows with the name are lookalikes only if none has the code" {
   expect listed(history_of([namesakes])) == ["2020,1,Ash,figures,2,2,3,Ash,5"]
   expect listed(history_of([namesakes, "2020,001,Elm,5"]))
     == ["2010,001,Elm,figures,7,1,1,Ash,2", "2020,1,Ash,figures,2,1,001,Elm,7"]
+}
+
+test "the area of every lookalike is suspect, and not just the first's" {
+  expect suspects(history_of([namesakes])) == ["Ash,2,2,20,31,11,55.0", "Ash,3,3,30,35,5,16.7"]
+  expect suspects(history_of([namesakes, "2020,001,Elm,5"])).is_empty()
+}
+
+test "a row is a lookalike only in the doubt's own year" {
+  (listed_year, count) = each((2010, 0), (2020, 1))
+  rows = "2010,1,Ash,5\n2020,1,Elm,6\n{listed_year},2,Ash,7"
+  expect suspects(history_of([rows], ["2015,rename,1,Ash,1,Elm"])).size == count
 }
 
 test "a district that lived on through a change points to its row from before it" {
@@ -124,4 +145,23 @@ test "the doubts are those that a search of every row finds" (muddle: Muddle) {
       alike.min_by(row => row.line).map(row => "{row.district.code},{row.district.name},{row.line}")
     "{year},{label.code},{label.name},{model_place(past, label)},{alike.size},{first else ",,"}"
   })
+}
+
+test "in any order, just the compared areas that add up a lookalike are marked" (
+  muddle: Muddle,
+  order: Order,
+) {
+  past = muddle.history()
+  lookalikes = model_doubts(past).flat_map(((label, year)) => model_lookalikes(past, label, year))
+  shown = Report.of(past, period, order)
+  text = printout.to_csv(past, shown)
+  expected = shown.areas.map(area => {
+    area.before.total is not none and area.after.total is not none and lookalikes.any(row => {
+      side = if row.year == period.earlier { area.before } else { area.after }
+      side.districts.any(id => same_label(past.districts[id].label, row.district))
+    })
+  })
+
+  expect text.lines()[1..].map(line => line.ends_with(",yes")) == expected
+  expect shown.suspect_count() == expected.filter(is_suspect => is_suspect).size
 }

@@ -116,6 +116,11 @@ fn print_report(past: History, printed: Report) {
   if printed.incomplete_count > 0 {
     Log.line("districts: {system.unquoted_line(wording.gap_warning(printed.incomplete_count))}")
   }
+
+  if not printed.doubts.is_empty() {
+    warning = wording.doubt_warning(printed.doubts.size, printed.suspect_count())
+    Log.line("districts: {system.unquoted_line(warning)}")
+  }
 }
 
 fn print_doubts(past: History, printed: [Doubt]) {

@@ -80,8 +80,8 @@ test "a conflict between the files is reported in the one that shows it" {
 }
 
 const printed = """
-  area,codes_2010,codes_2020,people_2010,people_2020,change,percent
-  Ashvale,1,1,1200,1500,300,25.0
+  area,codes_2010,codes_2020,people_2010,people_2020,change,percent,suspect
+  Ashvale,1,1,1200,1500,300,25.0,
 
   """
 
@@ -116,8 +116,9 @@ test "a printout that lacks a figure comes with a warning" {
   run_as_written()
   Fs.files["figures.csv"].extend("2020,2,Brook,7\n")
   add_arguments("--from 2010 --to 2020")
-  expect main() == 0 and Stdout.out == "{printed}Brook,2,2,,7,,\n"
+  expect main() == 0 and Stdout.out == "{printed}Brook,2,2,,7,,,\n"
   expect Log.lines[0].starts_with("districts: 1 area lacks a figure")
+  expect Log.lines[1].contains("1 doubt and 0 suspect areas")
 }
 
 test "years that can't be compared are refused" {
@@ -244,4 +245,29 @@ test "--doubts prints only the heading if there are none" {
   write_example()
   add_arguments("--doubts --from 2010 --to 2020")
   expect main() == 0 and Stdout.out == "{doubts_heading}\n" and Log.lines.is_empty()
+}
+
+test "a printout marks its suspect areas, and a second warning counts them and the doubts" {
+  run_as_written()
+  write_files([zeros_figures], [zeros_change])
+  add_arguments("--from 2010 --to 2020")
+  expect main() == 0
+  expect Stdout.out.lines()[1..] == [
+    "Birch,02,02,200,330,130,65.0,yes",
+    "Cedar,03,03,300,310,10,3.3,",
+    "Ash,01,01,100,,,,",
+    "Birch,1|2,2,,,,,",
+  ]
+  advice = "To list the doubts, use --doubts with --from and --to."
+  expect Log.lines.size == 2 and Log.lines[0].starts_with("districts: 2 areas lack a figure")
+  expect Log.lines[1] == "districts: the comparison has 4 doubts and 1 suspect area. {advice}"
+}
+
+test "a blank row brings no second warning" {
+  run_as_written()
+  write_example()
+  add_arguments("--from 2010 --to 2020")
+  expect main() == 0
+  expect Stdout.out.lines()[1] == "Carrow Vale + East Carrow,103|105,111|115,58600,66050,7450,12.7,"
+  expect Log.lines.size == 1 and Log.lines[0].starts_with("districts: 1 area lacks a figure")
 }

@@ -19,10 +19,11 @@ pub fn to_csv(past: History, printed: Report) -> Text {
     "{past.measure}_{later}",
     "change",
     "percent",
+    "suspect",
   ])
 
   (earlier_map, later_map) = (codes_in(past, earlier), codes_in(past, later))
-  for area in printed.areas {
+  for at, area in printed.areas {
     writer.write_row([
       area.name,
       codes(earlier_map, area.before),
@@ -35,6 +36,7 @@ pub fn to_csv(past: History, printed: Report) -> Text {
       } else {
         ""
       },
+      if printed.is_suspect[at] { "yes" } else { "" },
     ])
   }
 

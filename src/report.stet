@@ -1,7 +1,8 @@
-// A comparison as the user reads it: in an order, and with its overall totals.
+// A comparison as the user reads it: in an order, with its overall totals and its doubts.
 import text_search
 import ./areas { Period }
 import ./comparison { Area, Totals }
+import ./doubts { Doubt }
 import ./history { History }
 
 pub table Order | title: Str       | next: Order {
@@ -10,14 +11,17 @@ pub table Order | title: Str       | next: Order {
   change        | "change"         | :name
 }
 
-// `overall` covers all the areas but the `incomplete_count` that lack a figure. Only this module
-// can make or change a Report, so whatever shows one can rely on the claims.
+// `overall` covers all the areas but the `incomplete_count` that lack a figure, and `is_suspect`
+// has an entry for each area. Only this module can make or change a Report, so whatever shows one
+// can rely on the claims.
 pub type Report {
   pub readonly period: Period,
   pub readonly order: Order,
   pub readonly areas: List<Area>,
   pub readonly overall: Totals,
   pub readonly incomplete_count: Size,
+  pub readonly doubts: List<Doubt>,
+  pub readonly is_suspect: List<Bool>,
 }
   claim comparison.is_total_of_comparable(@overall, @areas)
   claim @incomplete_count == @areas.count(area => not comparison.has_both_totals(area))
@@ -39,14 +43,19 @@ pub fn Report.of(past: History, period: Period, order: Order = :name) -> Report 
     past,
     period,
   )
+  found = doubts.find(past, period)
   Report {
     period,
     order,
     overall: comparison.overall(compared),
     incomplete_count: compared.count(area => area.totals() is none),
+    is_suspect: doubts.find_suspects(past, period, found, compared),
+    doubts: found,
     areas: compared,
   }
 }
+
+pub fn Report.suspect_count(self) -> Size { @is_suspect.count(each => each) }
 
 // The largest growth comes first, and an area that has no such number comes last.
 fn rank(area: Area, order: Order) -> i128 {

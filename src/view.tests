@@ -1,6 +1,6 @@
 // A Session runs the view with no terminal.
 import ./figures { Count }
-import ./samples { example, history_of, yearly }
+import ./samples { example, history_of, yearly, zeros }
 
 const up = "\x1b[A"
 const right = "\x1b[C"
@@ -389,7 +389,7 @@ test "the selected area stays in view when the terminal shrinks" {
   _ = tester.press([compare, down.repeat(5)])
   tester.session.resize((40, each(12, 18)))
   frame = tester.render()
-  expect selection_in(frame) == "Ivy … no figure 2,050"
+  expect selection_in(frame) == "Ivy Cross no figure 2,050"
   expect frame.text().contains("Total: 110,000 → 119,050")
   expect frame.text().contains("1 area isn't compared.")
   opened = tester.press(["\r"]).text()
@@ -565,4 +565,50 @@ test "the most crowded screens fit at every height" {
   (columns, rows) = (each(40, 80), each(12..25))
   shrinking: List<Action> = [:resize(80, 30), :move(:last), :resize(columns, rows), :move(:first)]
   check_tour(crowd, (columns, rows), shrinking)
+}
+
+// These keys compare the first two years.
+const compare_first = "\t\r\r"
+
+test "a suspect area is marked and counted, and stays in the total" {
+  var tester = Tester.new(zeros())
+  frame = tester.press([compare_first])
+  expect list_lines(frame, 1).map(line => squeezed(line)) == [
+    "? Birch 200 330 +130 +65.0",
+    "Cedar 300 310 +10 +3.3",
+    "Ash 100 no figure",
+    "Birch no figure no figure",
+  ]
+  expect frame.text().contains("? Birch")
+  expect frame.text().contains("Total: 500 → 640") and frame.text().contains("1 area is suspect")
+  expect not screen_after([compare]).contains("suspect")
+}
+
+test "the mark follows its area in every order, however wide the figures are" (
+  size: (Columns, Rows),
+  count: Count,
+) {
+  rows = "2010,1,Ash,5\n2020,1,Ash,4\n2010,2,Elm,1\n2020,2,Elm,{count / 2 + 1}\n2020,02,Elm,1"
+  var tester = Tester.new(history_of([rows]))
+  _ = tester.press([compare_first])
+  tester.session.resize(size)
+  for (keys, is_marked) in [("", false), (down, true), ("s", true), (down, false), (end, false)] {
+    expect selection_in(tester.press([keys])).starts_with("?") == is_marked
+  }
+}
+
+test "a narrow table drops the change, so that figures of eight digits are whole" {
+  var tester = Tester.new(history_of(["2010,1,Ash,10000000", "2020,1,Ash,11000000"]), (40, 12))
+  expect selection_in(tester.press([compare_first])) == "Ash 10,000,000 11,000,000 +10.0"
+  tester.session.resize((80, 12))
+  expect selection_in(tester.render()) == "Ash 10,000,000 11,000,000 +1,000,000 +10.0"
+  tester.session.resize((40, 12))
+  expect selection_in(tester.render()) == "Ash 10,000,000 11,000,000 +10.0"
+}
+
+test "the table takes keys after its columns have changed behind the dialog" {
+  var tester = Tester.new(example())
+  _ = tester.press([compare, "y"])
+  tester.session.resize((40, 12))
+  expect selection_in(tester.press([escape, down])).starts_with("Dunmere")
 }

@@ -61,51 +61,68 @@ fn number_column(title: Str) -> ui.TableColumn {
   ui.TableColumn { title, width: :fit, align: :right }
 }
 
+// The mark has a column of its own, so that it stays when wide figures squeeze out the names.
+type AreaColumn = mark | area | before | after | change | percent
+
 fn area_table(edit comparer: Comparer, past: History, room: Room) {
   report = comparer.report
   (earlier, later) = ("{report.period.earlier}", "{report.period.later}")
-  columns = [
-    ui.TableColumn { title: "Area" },
-    number_column(earlier),
-    number_column(later),
-    number_column("Change"),
-    number_column("%"),
-  ]
+  shown = AreaColumn.all.filter(column => match column {
+    :mark => report.suspect_count() > 0
+    :change => not room.is_narrow()
+    else => true
+  })
+
+  columns = shown.map(column => match column {
+    :mark => ui.TableColumn { title: "", width: :fixed(1) }
+    :area => ui.TableColumn { title: "Area" }
+    :before => number_column(earlier)
+    :after => number_column(later)
+    :change => number_column("Change")
+    :percent => number_column("%")
+  })
 
   area_count = report.areas.size.with_noun("area", "areas")
   title = "{past.measure}, {earlier} to {later}: {area_count} by {report.order.title}"
   ui.panel(title, padding: (1, 0), () => {
+    // A table remembers its widths by position, so each set of columns has a table of its own.
     comparer.selected = ui.table_list(
-      "areas",
+      "areas {shown}",
       columns,
       report.areas.size,
       comparer.selected,
-      (row, column) => { area_cell(report.areas[row], column) },
+      (row, column) => {
+        area_cell(report.areas[row], report.is_suspect[row], shown[column])
+      },
     )
     if room.is_short() { named_separator(comparer.area().name, room) } else { ui.separator() }
     overall_totals(report, room)
+    if room.fits_whole_warning() and report.suspect_count() > 0 {
+      ui.label(wording.suspect_warning(report.suspect_count()), style: warning)
+    }
   })
 }
 
-fn area_cell(area: Area, column: Size) {
+fn area_cell(area: Area, is_suspect: Bool, column: AreaColumn) {
   totals = area.totals()
-  text = match column {
-    0 => copy area.name
-    1 => wording.count(area.before.total)
-    2 => wording.count(area.after.total)
-    3 => totals.map(known => wording.change(known)) else ""
-    else => if totals is some(known) { wording.percent(known) else "n/a" } else { "" }
+  text: Text = match column {
+    :mark => if is_suspect { "?" } else { "" }
+    :area => copy area.name
+    :before => wording.count(area.before.total)
+    :after => wording.count(area.after.total)
+    :change => totals.map(known => wording.change(known)) else ""
+    :percent => if totals is some(known) { wording.percent(known) else "n/a" } else { "" }
   }
 
-  style = if totals is none {
+  style = if totals is none or column is :mark {
     warning
-  } else if column >= 3 {
+  } else if column is :change | :percent {
     trend_style(totals)
   } else {
     Style {}
   }
 
-  ui.label(text, style: style, align: if column == 0 { :left } else { :right })
+  ui.label(text, style: style, align: if column is :area { :left } else { :right })
 }
 
 fn trend_style(totals: Totals?) -> Style {

@@ -41,6 +41,11 @@ pub fn brief_gap_warning(area_count: Size) -> Text {
   "{subject} compared. If a change isn't listed, others may be wrong."
 }
 
+pub fn suspect_warning(area_count: Size) -> Text {
+  subject = area_count.with_noun("area is", "areas are")
+  "{subject} suspect (?), and may count a row meant for another district."
+}
+
 pub fn doubt_warning(doubt_count: Size, suspect_count: Size) -> Text {
   counts = "{doubt_count.with_noun("doubt")} and {suspect_count.with_noun("suspect area")}"
   "the comparison has {counts}. To list the doubts, use --doubts with --from and --to."

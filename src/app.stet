@@ -71,8 +71,13 @@ pub fn Browser.step_back(edit self, past: History) {
 }
 
 // Two years that are being compared. While the selected area is open, `member` is the position of
-// the selected district in it.
-pub data Comparer { report: Frozen<Report>, selected: Size = 0, member: Size? = none }
+// the selected district in it. While the doubts are open instead, `doubt` is the selected one's.
+pub data Comparer {
+  report: Frozen<Report>,
+  selected: Size = 0,
+  member: Size? = none,
+  doubt: Size? = none,
+}
 
 pub fn Comparer.of(past: History, period: Period, order: Order) -> Comparer {
   Comparer { report: Frozen.of(Report.of(past, period, order)) }
@@ -107,8 +112,8 @@ pub fn App.start_search(edit self, atlas: Atlas) {
   (@search, @browser, @is_comparing) = (Search.of(atlas, ""), none, false)
 }
 
-// Shows the comparison, at the area of the district whose tree is open. If no years have been
-// chosen yet, it asks for them.
+// Shows the comparison, at the area of the district whose tree is open, or at its doubts if it
+// was left there. If no years have been chosen yet, it asks for them.
 pub fn App.show_comparison(edit self) {
   edit comparer = @comparer else {
     @picker = YearPicker {}
@@ -116,6 +121,7 @@ pub fn App.show_comparison(edit self) {
   }
 
   @is_comparing = true
+  if comparer.doubt is not none { return }
   browser = @browser else return
   row = comparer.report.areas.find_where(area => area.members.has(browser.choice())) else return
   if row != comparer.selected { (comparer.selected, comparer.member) = (row, none) }

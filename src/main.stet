@@ -142,7 +142,11 @@ fn browse(atlas: Atlas) -> u8 {
   if run_on_screen(edit state, atlas) is :interrupted { return 130 }  // as a shell reports Ctrl-C
   if state.prints_on_exit {
     comparer = state.comparer else panic("only a comparison can be printed")
-    print_report(atlas.past, comparer.report)
+    if comparer.doubt is none {
+      print_report(atlas.past, comparer.report)
+    } else {
+      print_doubts(atlas.past, comparer.report.doubts)
+    }
   }
 
   0

@@ -271,3 +271,19 @@ test "a blank row brings no second warning" {
   expect Stdout.out.lines()[1] == "Carrow Vale + East Carrow,103|105,111|115,58600,66050,7450,12.7,"
   expect Log.lines.size == 1 and Log.lines[0].starts_with("districts: 1 area lacks a figure")
 }
+
+test "p prints the doubts while they're open, even after a visit to a tree" {
+  run_as_written()
+  write_files([zeros_figures], [zeros_change])
+  Stdin.after(1s, "\t\r\rd\x1b[B\x1b[B\r\tp")
+  expect main() == 0 and Stdout.out.ends_with(zeros_doubts) and Log.lines.is_empty()
+}
+
+test "once the doubts are closed, p prints the areas and both warnings" {
+  run_as_written()
+  write_files([zeros_figures], [zeros_change])
+  Stdin.after(1s, "\t\r\rd\x1b")
+  Stdin.after(2s, "p")
+  expect main() == 0 and Stdout.out.ends_with("Birch,1|2,2,,,,,\n")
+  expect Log.lines.size == 2 and Log.lines[1].contains("4 doubts and 1 suspect area")
+}

@@ -2,17 +2,18 @@
 //
 // This runs again after every key, so the state is changed only inside a handler, such as
 // `if ui.is_pressed(…)`.
-part view_area, view_comparison, view_room, view_search, view_tree
+part view_area, view_comparison, view_doubts, view_room, view_search, view_tree
 
 import extra/term_ui as ui
 import extra/tui { Run, Style }
 import ./app { App, Atlas, Browser, Comparer, Search, YearPicker }
 import ./comparison { Area, Side, Totals }
 import ./details { Details }
+import ./doubts { Doubt }
 import ./family
 import ./history { District, History, Id }
 import ./report { Report }
-import ./sheet { Year }
+import ./sheet { Label, Year }
 import ./wording
 
 const muted = Style { dim: true }
@@ -64,4 +65,11 @@ fn named_separator(name: Str, room: Room) {
 fn common_keys(edit state: App, atlas: Atlas) {
   if ui.is_pressed(:char('/')) { state.start_search(atlas) }
   if ui.is_pressed(:char('q')) { ui.quit() }
+}
+
+fn print_key(edit state: App) {
+  if ui.is_pressed(:char('p')) {
+    state.prints_on_exit = true
+    ui.quit()
+  }
 }

@@ -158,7 +158,12 @@ test "an area's districts have each figure under its own year" {
 }
 
 // A Session doesn't catch a panic, so any would fail this test.
-test "any keys can be pressed on a screen of any size" (choices: List<u8>, columns: u8, rows: u8) {
+test "any keys can be pressed on a screen of any size" (
+  choices: List<u8>,
+  columns: u8,
+  rows: u8,
+  has_doubts: Bool,
+) {
   keys = [
     "\r",
     "\r",
@@ -177,8 +182,11 @@ test "any keys can be pressed on a screen of any size" (choices: List<u8>, colum
     "/",
     "<",
     ">",
+    "d",
   ]
-  var tester = Tester.new(example(), (columns % 100 + 1, rows % 30 + 1))
+  var tester =
+    Tester.new(if has_doubts { zeros() } else { example() }, (columns % 100 + 1, rows % 30 + 1))
+  if has_doubts { _ = tester.press([compare_first, "d"]) }
   _ = tester.press(choices.first_items(30).map(choice => keys[choice % keys.size]))
   expect not tester.session.has_quit()
 }
@@ -485,7 +493,22 @@ fn comparison_listing(past: History, comparer: Comparer, frame: tui.Frame) -> Li
     }
   }
 
-  var kept: List<Text> = ["Enter districts y years s sort p print CSV / find Tab browse q quit"]
+  if comparer.doubt is some(selected) {
+    doubt = report.doubts[selected]
+    return Listing {
+      count: report.doubts.size,
+      choice: past.districts[doubt.district].label.name,
+      lines,
+      kept: [
+        "has no {doubt.year} row. See line {doubt.place.line} of the figures.",
+        doubt.first_lookalike.map(row => ") on line {row.line}") else "It has no lookalikes.",
+        "Enter family tree Esc all areas p print CSV / find Tab browse q quit",
+      ],
+    }
+  }
+
+  var kept: List<Text> = ["Enter districts y years s sort p CSV d doubts / find Tab browse q quit"]
+  if frame.rows >= 24 and report.suspect_count() > 0 { kept.push("1 area is suspect") }
   gap = if frame.rows < 24 { "aren't compared." } else { "lack a figure, and aren't compared." }
   kept.push("{report.incomplete_count} areas {gap}")
   if report.incomplete_count < report.areas.size {
@@ -525,8 +548,9 @@ table Move  | keys: Str {
 type Action = move(Move) | resize(Columns, Rows)
 type Actions = List<Action> where it.size <= 4
 
-// These go to the matches, a tree, each of the two years, the areas and an area's districts.
-const tour: List<Text> = ["d", "\r", "\t", "\r", "\r", "\x1b[H\r"]
+// These go to the matches, a tree, each of the two years, the areas, an area's districts, the
+// areas again, the doubts, a doubt's tree and the doubts again.
+const tour: List<Text> = ["d", "\r", "\t", "\r", "\r", "\x1b[H\r", "\x1b", "d", "\r", "\t"]
 
 fn check_tour(crowd: Crowd, size: (Int, Int), actions: [Action]) {
   var tester = Tester.new(crowd.history(), size)
@@ -611,4 +635,58 @@ test "the table takes keys after its columns have changed behind the dialog" {
   _ = tester.press([compare, "y"])
   tester.session.resize((40, 12))
   expect selection_in(tester.press([escape, down])).starts_with("Dunmere")
+}
+
+test "d lists the doubts, and the selected one survives a resize and a visit to its tree" {
+  var tester = Tester.new(zeros())
+  expect tester.press([compare_first])
+    .text()
+    .lines()[23]
+    .contains("Enter districts  y years  s sort  p CSV  d doubts")
+  frame = tester.press(["d", down, down])
+  expect list_lines(frame, 1).map(line => squeezed(line))
+    == ["Ash 01 2020", "Ash 1 2010", "Birch 2 2010", "Birch 2 2020"]
+  tester.session.resize((40, 12))
+  small = tester.render()
+  expect selection_in(tester.press(["\r"])) == "● Birch (2) until 2015"
+  for shown in [frame, small, tester.press(["\t"])] {
+    expect selection_in(shown) == "Birch 2 2010"
+    expect panels(shown)[0].last_items(4) == [
+      "Birch (2) has no 2010 row.",
+      "See line 2 of the changes.",
+      "1 lookalike in the figures:",
+      "Birch (02) on line 3",
+    ]
+  }
+
+  expect selection_in(tester.press([down, "\r"])) == "● Birch (2) since 2015"
+}
+
+test "the common keys work in the doubts, and Esc returns to the area that was selected" {
+  var tester = Tester.new(zeros())
+  expect tester.press([compare_first, down, "d"]).text().contains("It has no lookalikes.")
+  expect tester.press([each("/", "\t")]).text().contains("Find a district")
+  expect selection_in(tester.press(["birch\r\t"])) == "Ash 01 2020"
+  expect selection_in(tester.press([escape])).starts_with("Cedar")
+}
+
+test "with no doubts, d isn't named and does nothing" {
+  expect not screen_after([compare]).contains("doubt")
+  expect screen_after([compare, "d"]) == screen_after([compare])
+}
+
+test "a long name or code leaves room for the other, and for the line" {
+  (code, name) = (Padding.unbroken.after("7"), Padding.words.after("Ash"))
+  rows = "2010,1,{name},5\n2020,{code},{name},5\n2020,8,{name},5"
+  var tester = Tester.new(history_of([rows]), (40, 12))
+  expect panels(tester.press([compare_first, "d"]))[0].last_items(2)
+    == ["2 lookalikes. The first is:", "Ash upon up… (7xxxxxxxxx…) on line 3"]
+}
+
+test "the longest total leaves room for a suspect area and the keys" {
+  rows = "2010,1,Ash,1000\n2020,1,Ash,{Int.max_value()}\n2020,01,Ash,"
+  var tester = Tester.new(history_of([rows]), (40, 12))
+  frame = tester.press([compare_first])
+  expect selection_in(frame).starts_with("?") and frame.text().contains("─ Ash")
+  expect squeezed(frame.text()).ends_with("p CSV d doubts / find Tab browse q quit")
 }

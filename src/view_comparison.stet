@@ -32,28 +32,32 @@ fn comparison_screen(edit state: App, atlas: Atlas, room: Room) {
   edit comparer = state.comparer else panic("two years have been chosen")
   past = atlas.past
   if comparer.member is not none { return area_screen(edit state, atlas, room) }
+  if comparer.doubt is not none { return doubts_screen(edit state, atlas, room) }
   area_table(edit comparer, past, room)
   if not room.is_short() { area_summary(past, comparer.report, comparer.area()) }
-  help([
-    ("Enter", "districts"),
-    ("y", "years"),
-    ("s", "sort"),
-    ("p", "print CSV"),
-    ("/", "find"),
-    ("Tab", "browse"),
-    ("q", "quit"),
-  ])
+  has_doubts = not comparer.report.doubts.is_empty()
+  comparison_help(has_doubts)
 
   if ui.is_pressed(:enter) { comparer.member = 0 }
   if ui.is_pressed(:char('s')) { comparer.sort_next_way(past) }
   if ui.is_pressed(:char('y')) { state.picker = YearPicker {} }
   if ui.is_pressed(:escape) { state.is_comparing = false }
-  if ui.is_pressed(:char('p')) {
-    state.prints_on_exit = true
-    ui.quit()
+  if has_doubts and ui.is_pressed(:char('d')) { comparer.doubt = 0 }
+  print_key(edit state)
+  common_keys(edit state, atlas)
+}
+
+// With `d`, `p` is described more briefly, so that the keys still take one row of 80 or two of 40.
+fn comparison_help(has_doubts: Bool) {
+  var keys: List<(Str, Str)> = [("Enter", "districts"), ("y", "years"), ("s", "sort")]
+  if has_doubts {
+    keys.extend([("p", "CSV"), ("d", "doubts")])
+  } else {
+    keys.push(("p", "print CSV"))
   }
 
-  common_keys(edit state, atlas)
+  keys.extend([("/", "find"), ("Tab", "browse"), ("q", "quit")])
+  help(keys)
 }
 
 // The numbers get the room that they need, and the names what is left.

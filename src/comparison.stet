@@ -37,7 +37,7 @@ pub fn Area.totals(self) -> Totals? {
 
 // Whether `side` has just those members that were there in the year, and the sum of their whole
 // figures or else no total at all.
-spec fn adds_up(side: Side, past: History, members: [Id], year: Year) -> Bool {
+pub spec fn adds_up(side: Side, past: History, members: [Id], year: Year) -> Bool {
   if not (every id in members { id < past.districts.size }) { return false }
   side.districts
       == members.filter(id => past.districts.get(id) is some(district) and is_there(district, year))

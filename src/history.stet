@@ -99,15 +99,18 @@ pub type History {
   claim has_no_loose_ends(@districts)
   claim lives_are_in_order(@districts)
   claim namesakes_take_turns(@districts)
+  claim loses_no_figure(@districts, @figures)
+  claim invents_no_figure(@districts, @figures)
 
 // The files disagree, and this says which one's line shows it.
 pub type Conflict = in_figures(Mistake) | in_changes(Mistake)
 
-// Whether the district has the row's code and name, was there in its year, and has its count for
-// that year, or none if the row's is blank.
+// Whether the district has the row's code and name, was there and is listed in its year, and has
+// its count for that year, or none if the row's is blank.
 pub spec fn holds(district: District, row: Figure) -> Bool {
   is_same(district.label, row.district)
     and is_there(district, row.year)
+    and district.listed_in.has(row.year)
     and district.counts.get(row.year) == row.count
 }
 
@@ -119,9 +122,10 @@ pub spec fn loses_no_figure(districts: [District], rows: [Figure]) -> Bool {
 
 pub spec fn invents_no_figure(districts: [District], rows: [Figure]) -> Bool {
   every district in districts {
-    every year, _ in district.counts {
-      any row in rows { row.year == year and holds(district, row) }
-    }
+    (every year, _ in district.counts { district.listed_in.has(year) })
+      and every year in district.listed_in {
+        any row in rows { row.year == year and holds(district, row) }
+      }
   }
 }
 
@@ -145,6 +149,7 @@ pub spec fn carries_on(link: Link, row: Change, districts: [District]) -> Bool {
 }
 
 pub fn build(take loaded: Figures, take listed: List<Change>) -> History {
+  claim if succeeds { result.figures == loaded.rows and result.changes == listed }
   claim if succeeds { loses_no_figure(result.districts, loaded.rows) }
   claim if succeeds { invents_no_figure(result.districts, loaded.rows) }
   claim if succeeds {

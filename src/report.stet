@@ -25,6 +25,7 @@ pub type Report {
 }
   claim comparison.is_total_of_comparable(@overall, @areas)
   claim @incomplete_count == @areas.count(area => not comparison.has_both_totals(area))
+  claim @is_suspect.size == @areas.size
 
 pub fn Report.of(past: History, period: Period, order: Order = :name) -> Report {
   claim result.period == period and result.order == order
@@ -33,6 +34,10 @@ pub fn Report.of(past: History, period: Period, order: Order = :name) -> Report 
   claim is_permutation(result.areas, comparison.compare(past, period))
 
   claim comparison.counts_each_once(result.areas, past, period)
+  claim doubts.lists_missing_rows(result.doubts, past, period)
+  claim every at, area in result.areas {
+    result.is_suspect[at] == doubts.is_suspect(area, result.doubts, past, period)
+  }
 
   var compared = comparison.compare(past, period)
   compared = compared.sorted_by(area => text_search.fold(area.name))

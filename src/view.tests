@@ -429,8 +429,14 @@ fn Crowd.history(self) -> History {
 }
 
 // What a screen has to show. `choice` is the name or the year that Enter would act on, and `lines`
-// are the rows of its list that are in view.
-data Listing { count: Size, choice: Text, lines: List<Text>, kept: List<Text> }
+// are the rows of its list that are in view. `is_marked` is whether the choice is a suspect area.
+data Listing {
+  count: Size,
+  choice: Text,
+  is_marked: Bool = false,
+  lines: List<Text>,
+  kept: List<Text>,
+}
 
 // The lines of the first panel, from `first` up to a blank one or a rule.
 fn list_lines(frame: tui.Frame, first: Size) -> List<Text> {
@@ -515,7 +521,8 @@ fn comparison_listing(past: History, comparer: Comparer, frame: tui.Frame) -> Li
     kept.push("Total: {report.overall.before.with_commas()} → {report.overall.after.with_commas()}")
   }
 
-  Listing { count: report.areas.size, choice: area.name, lines, kept }
+  is_marked = report.is_suspect[comparer.selected]
+  Listing { count: report.areas.size, choice: area.name, is_marked, lines, kept }
 }
 
 fn Tester.check_screen(edit self) {
@@ -525,10 +532,12 @@ fn Tester.check_screen(edit self) {
   for text in listing.kept { expect screen.contains(text) }
   expect listing.lines.size >= min(listing.count, if frame.columns >= 80 { 3 } else { 1 })
 
-  // Wide figures can leave a row no room for its name, which then has to be just below the list.
   (selection, name) = (selection_in(frame), listing.choice.first_bytes(4))
   expect not selection.is_empty() and listing.lines.any(line => squeezed(line).contains(selection))
-  is_cut = selection.cut_text("…") is (start, some(_)) and name.starts_with(start)
+  expect selection.starts_with("? ") == listing.is_marked
+
+  // Wide figures can leave a row no room for its name, which then has to be just below the list.
+  is_cut = selection.trim_prefix("? ").cut_text("…") is (start, some(_)) and name.starts_with(start)
   expect selection.contains(name)
     or is_cut and (screen.contains("─ {name}") or screen.contains("╯ ╭ {name}"))
 
@@ -577,6 +586,14 @@ test "from 40 by 12 up, every screen shows its selected row and all that has to 
   check_tour(crowd, size, actions)
 }
 
+// The width of the figures decides how much of a name is left, and random counts skip most widths.
+test "a narrow screen names its selected row beside figures of any width" {
+  count = Int(10).pow(each(0..=18))
+  padding: Padding = each(:nothing, :short, :wide)
+  crowd = Crowd { merged: 0, steady: 1, more_years: 0, count, padding }
+  check_tour(crowd, (each(40, 41, 43), 12), [:move(:last), :move(:first)])
+}
+
 test "the most crowded screens fit at every height" {
   crowd = Crowd {
     merged: 14,
@@ -593,6 +610,15 @@ test "the most crowded screens fit at every height" {
 
 // These keys compare the first two years.
 const compare_first = "\t\r\r"
+
+test "a suspect area whose name is cut short keeps its mark, and is named below the table" {
+  crowd = Crowd { merged: 0, steady: 0, more_years: 0, count: 20_000_000, padding: :short }
+  check_tour(crowd, (40, 12), [])
+  var tester = Tester.new(crowd.history(), (40, 12))
+  frame = tester.press([compare_first])
+  expect selection_in(frame) == "? D00… 400,000 10,000,000 +2400.0"
+  expect frame.text().contains("─ D000 upon upon upon ─")
+}
 
 test "a suspect area is marked and counted, and stays in the total" {
   var tester = Tester.new(zeros())

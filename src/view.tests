@@ -701,6 +701,12 @@ test "with no doubts, d isn't named and does nothing" {
   expect screen_after([compare, "d"]) == screen_after([compare])
 }
 
+test "with no doubts, the comparison's keys stay in view at any size" (size: (Columns, Rows)) {
+  var tester = Tester.new(example(), size)
+  expect squeezed(tester.press([compare]).text())
+    .ends_with("Enter districts y years s sort p print CSV / find Tab browse q quit")
+}
+
 test "a long name or code leaves room for the other, and for the line" {
   (code, name) = (Padding.unbroken.after("7"), Padding.words.after("Ash"))
   rows = "2010,1,{name},5\n2020,{code},{name},5\n2020,8,{name},5"

@@ -206,6 +206,8 @@ pub fn find_suspects(
     }
   } by {
     label_stands_for_row(past, area.before, period.earlier, found)
+
+    // The area has both totals, so the same goes for its districts in the later year.
     label_stands_for_row(past, area.after, period.later, found)
   }
 

@@ -14,11 +14,14 @@ Type `carrow` and press Enter to open its family tree. Then press Tab and pick t
     Moorside                      11,950 13,400 +1,450 +12.1
     Ivy Cross                  no figure  2,050
 
+Under 80 columns, the table has no Change column.
+
 | Screen | Keys |
 |-|-|
 | Search | Type any name, old or new, or a code. ↑ ↓ choose, Enter opens the family tree, and Esc clears. |
 | Family tree | ← steps to a predecessor and → to a successor. ↑ ↓ and Enter step to any relative, and Backspace steps back. If a district's figures don't all fit, `<` shows earlier years and `>` later ones. |
-| Comparison | Enter lists an area's districts, `y` picks other years, `s` sorts, and `p` quits and prints the table as CSV. |
+| Comparison | Enter lists an area's districts, `y` picks other years, `s` sorts, and `p` quits and prints the table as CSV. If there are doubts, `d` lists them. |
+| Doubts | ↑ ↓ choose, Enter opens the family tree of the district as it was in that year, and `p` quits and prints the doubts as CSV. |
 | Anywhere | Tab switches between browsing and comparing, and Ctrl-Q quits. Outside the search, Esc goes back, `/` starts a new search and `q` quits. |
 
 The CSV has each area's codes in both years, joined by `|`, for drawing the map. A code is in one area at most in each year, so an area that can't be compared may have none. To keep the CSV, add `> areas.csv` to the command and press `p`, or skip the screen:
@@ -27,8 +30,31 @@ The CSV has each area's codes in both years, joined by `|`, for drawing the map.
 
 The CSV is for a mapping program, so its cells are unaltered. To use it in a spreadsheet, import the names and codes as text. Otherwise the spreadsheet may turn the code 007 into 7, which no longer matches the map, and run a name that starts with `=` as a formula.
 
+## Where the files disagree
+Say that the figures have Ash (01) and Birch (02), but a spreadsheet has dropped the zeros from their merger: `2015,merger,1,Ash,2,Birch`. The merger is then about two other districts, and Birch (02) seems to have grown by all of Ash. The program shows what to mend, and which numbers not to publish meanwhile.
+
+- A **doubt** is a district that's taken to be there in one of the two years, but has no row of figures for that year. A blank row is a row, and a district that misses both years has two doubts. Each points to the first line of the figures with the district's code and name, or else the first such line of the changes.
+- A doubt's **lookalikes** are that year's rows with its code, ignoring leading zeros. If there are none, they're that year's rows with its name. A lookalike is only a hint: it never joins districts, or changes an area, a total or a family tree.
+- An area is **suspect** if it has both totals, and a row that it adds up is a lookalike. It keeps its place, and still counts in the overall total. The table shows `?` before its name, and from 80 by 24 up the screen says how many there are. The CSV's last column, `suspect`, has `yes` for it.
+
+**An area can be wrong without being suspect.** Leave Fenwick's merger out of the example, and Dunmere seems to grow from 11,800 to 12,650. Fenwick is a doubt, but no row looks like it, so nothing marks Dunmere. Look into every doubt before you publish.
+
+When a comparison with doubts is printed, a line on standard error counts them and the suspect areas. To see them, press `d` in the comparison, or add `--doubts`, which needs `--from` and `--to`. It prints the doubts in place of the areas, with no warnings, and exits with 0.
+
+    tmp/main figures.csv changes.csv --from 2010 --to 2020 --doubts
+
+    year,code,name,file,line,lookalikes,like_code,like_name,like_line
+    2020,01,Ash,figures,2,0,,,
+    2010,1,Ash,changes,2,1,01,Ash,2
+    2010,2,Birch,changes,2,1,02,Birch,3
+    2020,2,Birch,changes,2,1,02,Birch,5
+
+They're in order of code as text, then year, then name. `file` and `line` say where to look, and `lookalikes` is their number. The last three cells give the first lookalike in the figures, or are blank.
+
 ## The two files
-Both are CSV in UTF-8, with a heading row. Columns and rows can be in any order. A mistake is reported with its file and line.
+Both are CSV in UTF-8, with a heading row. Columns and rows can be in any order.
+
+Every row that has a bad cell is reported in one run, with its file and line, the figures first. After 50 messages, the rest are only counted. A mistake that stops a file being read, such as a missing column or broken CSV, is that file's only message. Once neither file has any of those, clashes between rows are reported one at a time, such as a code with two rows in a year. The exit code is 1 for all of them.
 
 **Figures** have a row for each district in each year. The column of counts can have any heading, and if there are several, `--column HEADING` chooses one. A count is digits alone, or blank if it's unknown.
 
@@ -71,11 +97,18 @@ These go by years, so the order of the changes within one year is only tested. S
 - The overall totals add up just the areas that have a total in both years, and the warning's number counts the rest.
 - A percentage is worked out to the nearest tenth. Which way a half goes is only tested.
 
+**Where the files disagree,** for any two years:
+- A district has exactly one doubt for each of the two years in which it's taken to be there and has no row. There are no other doubts.
+- In any of the table's orders, an area is suspect just when it has both totals and adds up a lookalike of some doubt.
+- What's proved above about districts, areas and totals holds whatever doubts and lookalikes there are.
+
+The order of the doubts, the lines that they point to, and the number of lookalikes and the first one that's shown are only tested. So is ignoring case and accents in a name.
+
 **In browsing:**
 - A district is among the matches for its own name or code. Tidying the spaces in what's typed, ignoring case and accents, and the order of the matches are only tested.
 - A family tree has all of a district's own predecessors and successors, and all of theirs in turn except after a "…". It has nobody who isn't a predecessor or a successor. That it goes a full eight generations is only tested.
 - Dividing a district's list of figures into pages skips and repeats none. Making that list, fitting each page on the screen, and turning the pages are only tested.
 
-**Also only tested:** reading the CSV files, which files are accepted and which refused, that no district is made up, that the CSV has each code in just its own area, the order of the areas, the note about a reused code, the keys, what stays in view in a small terminal, and how the screens and the CSV show all of the above. A year whose total is too large to count is refused, and each sum is checked for overflow at run time as well.
+**Also only tested:** reading the CSV files, which files are accepted and which refused, the messages about them, that no district is made up, that the CSV has each code in just its own area, the order of the areas, the note about a reused code, the keys, what stays in view in a small terminal, and how the screens and the CSV show all of the above. A year whose total is too large to count is refused, and each sum is checked for overflow at run time as well.
 
-The main tests make random changes to a country of known plots. They reuse codes and names, pass codes between namesakes, put many changes on one date, and leave figures out. Then they check the areas, the printed CSV and the family trees against the plots. Others read back every figure and tour every list, at random sizes from 40 by 12 up, with long names and huge counts. test/large.py loads and compares 100,000 districts, which takes about a second.
+The main tests make random changes to a country of known plots. They reuse codes and names, pass codes between namesakes, put many changes on one date, and leave figures out. Then they check the areas, the printed CSV and the family trees against the plots. Others read back every figure and tour every list, at random sizes from 40 by 12 up, with long names and huge counts. The printed doubts and suspect areas are checked against a slow search of every row, on random files full of namesakes and leading zeros. test/large.py loads and compares 100,000 districts, and test/large_doubts.py lists 100,000 doubts among namesakes. Each run takes about a second.

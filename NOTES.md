@@ -1,14 +1,14 @@
 # Notes
 
 ## Open questions about the spec
-None.
+- Should `--map` print a code that districts in different areas share? Its ticket gives every district its own code, but if a change isn't listed, two can seem to have one code in a year, and a map would join that shape to both areas. Rule 5 forbids that, so each keeps its row, and the code is blank in all but one area at most.
 
 ## Rules that must always hold
 1. Every district in either year is in exactly one comparison area.
 2. An area covers the same ground in both years.
 3. No area is larger than the boundary changes require.
 4. No figure is divided or guessed. A total is the sum of whole districts' figures, and if one is missing there's no total.
-5. A code that's reused for an unrelated district doesn't make the two the same place, and the CSV never gives a code to two areas in one year.
+5. A code that's reused for an unrelated district doesn't make the two the same place, and the CSV never gives a code to two areas in one year, with or without `--map`.
 6. Any name that a district has had finds it, and its family tree leads to all of its predecessors and successors.
 7. Every figure of a district can be read in full from its family tree, on one line with its own year.
 8. From 40 columns by 12 rows up, and after a resize too, every list shows its selected row, which is the one that Enter acts on. From 80 by 12 up it shows at least three rows, or all if it has fewer.
@@ -16,6 +16,8 @@ None.
 10. Every missing row of the two years is listed as a doubt exactly once, and nothing else is.
 11. Just the compared areas that hold a lookalike are suspect, on the screen and in the CSV.
 12. A lookalike is only a hint. It never joins districts, or changes an area, a total or a family tree.
+13. With `--map`, each district that's taken to be there in the map's year has exactly one row, and no other district has any.
+14. The numbers on such a row are those of its area in the comparison.
 
 ## Other rules
 - A district is its code and name together, ignoring case and accents, until a change ends it. So Tân Phú and Tân Phù under one code are one district, and a renaming that the list leaves out shows as two that can't be compared.
@@ -27,6 +29,8 @@ None.
 - Names are matched without regard to case, accents or extra spaces. In the files, codes have to match exactly, so 007 isn't 7. A code with `|` in it is refused, and so is a control character in a code, a name or the heading of the figures.
 - A district that no listed change begins or ends is taken to be there in every year. Where it has no figure, its area is listed last, has no change, and is left out of the overall total, with a warning.
 - If that leaves several districts with one code in a year, the CSV lists the code only for the one that has a row for that year, even a blank one. If none has, it lists it for none.
+- With `--map`, such a code is kept throughout the area of the district that has the row, and is blank elsewhere. If none has a row, it's kept only if they're all in one area.
+- Within an area, the map's rows go by the exact text of the code as it's printed, and then of the name. So a blank code is first.
 - A merger that names one old district is into one that was already there.
 - Changes with the same date happen together, so districts can swap codes, even if they have the same name. A year by itself means 1 January. Two changes in a row to one district need different dates. So does giving a district's code and name to one that a merger or a split makes, which would read the same. With one date they're read together or else refused.
 - The files are refused if a code has two rows in one year, a change is repeated, a district has a figure or a change after it ended, or a new district takes a code that's still in use.

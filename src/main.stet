@@ -2,6 +2,7 @@
 //
 // Loads the two files, and shows the districts until the user quits. With --from and --to, it
 // prints the comparison of those years instead, or with --doubts too, that comparison's doubts.
+// With --map, the comparison has a row for each district of one year.
 import cli
 import io
 import screen_io { ScreenIo }
@@ -28,16 +29,21 @@ data Options {
   from: Year?,    // print the comparison of this year and --to as CSV, with no screen
   to: Year?,      // the other year to compare
   doubts: Bool,   // print the districts that have no row for --from or --to, and not the areas
+  map: Year?,     // print a row for each district of this year, which is --from or --to
 }
   where (from is none) == (to is none), "--from and --to go together",
-    not doubts or from is not none, "--doubts needs --from and --to"
+    not doubts or from is not none, "--doubts needs --from and --to",
+    map is none or from is not none, "--map needs --from and --to",
+    map is none or map == from or map == to, "--map has to be the year of --from or --to",
+    map is none or not doubts, "--map and --doubts don't go together"
 
 Options is cli.Cli {
   figures as "FIGURES",
   changes as "CHANGES",
   column as "--column HEADING",
   from as "--from YEAR",
-  to as "--to YEAR"
+  to as "--to YEAR",
+  map as "--map YEAR"
 }
 
 // How long the program has to finish after a signal such as SIGTERM.
@@ -108,10 +114,14 @@ fn run_on_screen(edit state: App, atlas: Atlas) -> ui.Ending {
   ending
 }
 
-fn print_report(past: History, printed: Report) {
-  io.write_stdout(printout.to_csv(past, printed)) catch e {
-    fail Failure { message: "can't print the comparison: {e}" }
+// Prints a row for each area, or for each district that's there in `map_year`.
+fn print_report(past: History, printed: Report, map_year: Year? = none) {
+  text = match map_year {
+    none => printout.to_csv(past, printed)
+    some(year) => printout.map_to_csv(past, printed, year)
   }
+
+  io.write_stdout(text) catch e { fail Failure { message: "can't print the comparison: {e}" } }
 
   if printed.incomplete_count > 0 {
     Log.line("districts: {system.unquoted_line(wording.gap_warning(printed.incomplete_count))}")
@@ -159,7 +169,7 @@ fn run(options: Options) -> u8 {
   if options.doubts {
     print_doubts(past, doubts.find(past, period))
   } else {
-    print_report(past, Report.of(past, period))
+    print_report(past, Report.of(past, period), options.map)
   }
 
   0

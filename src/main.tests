@@ -287,3 +287,107 @@ test "once the doubts are closed, p prints the areas and both warnings" {
   expect main() == 0 and Stdout.out.ends_with("Birch,1|2,2,,,,,\n")
   expect Log.lines.size == 2 and Log.lines[1].contains("4 doubts and 1 suspect area")
 }
+
+const map_heading =
+  "code,name,area,area_population_2010,area_population_2020,change,percent,suspect"
+
+test "--map prints a row for each district of the later year" {
+  run_as_written()
+  write_example()
+  add_arguments("--from 2010 --to 2020 --map 2020")
+  expect main() == 0
+  expect Stdout.out.lines() == [
+    map_heading,
+    "111,East Carrow,1,58600,66050,7450,12.7,",
+    "115,Carrow Vale,1,58600,66050,7450,12.7,",
+    "104,Dunmere,2,13900,12650,-1250,-9.0,",
+    "101,Newhaven,3,10450,12750,2300,22.0,",
+    "108,Hartwell,3,10450,12750,2300,22.0,",
+    "107,Kingsmead,4,15100,14200,-900,-6.0,",
+    "114,Moorside,5,11950,13400,1450,12.1,",
+    "109,Ivy Cross,6,,2050,,,",
+  ]
+  expect Log.lines.size == 1 and Log.lines[0].starts_with("districts: 1 area lacks a figure")
+}
+
+test "the earlier year's map numbers its areas alike" {
+  run_as_written()
+  write_example()
+  add_arguments("--from 2010 --to 2020 --map 2010")
+  expect main() == 0
+  expect Stdout.out.lines() == [
+    map_heading,
+    "103,Carrow,1,58600,66050,7450,12.7,",
+    "105,Elmstead,1,58600,66050,7450,12.7,",
+    "104,Dunmere,2,13900,12650,-1250,-9.0,",
+    "106,Fenwick,2,13900,12650,-1250,-9.0,",
+    "108,Hartwell,3,10450,12750,2300,22.0,",
+    "107,Königsau,4,15100,14200,-900,-6.0,",
+    "110,Northmoor,5,11950,13400,1450,12.1,",
+    "109,Ivy Cross,6,,2050,,,",
+  ]
+  expect Log.lines.size == 1 and Log.lines[0].starts_with("districts: 1 area lacks a figure")
+}
+
+test "a map keeps its codes as text, and takes the years in either order" {
+  run_as_written()
+  figure_rows = """
+    year,code,name,homes
+    2010,9,Ash,10
+    2010,10,"Old, Town",30
+    2010,007,Birch,0
+    2020,11,Ash,44
+    2020,007,Birch,5
+    """
+  write_files([], ["2015,merger,9,Ash,11,Ash", `2015,merger,10,"Old, Town",11,Ash`])
+  Fs.files["figures.csv"] = copy figure_rows.bytes
+  add_arguments("--from 2020 --to 2010 --map 2010")
+  expect main() == 0 and Log.lines.is_empty()
+  expect Stdout.out == """
+    code,name,area,area_homes_2010,area_homes_2020,change,percent,suspect
+    10,"Old, Town",1,40,44,4,10.0,
+    9,Ash,1,40,44,4,10.0,
+    007,Birch,2,0,5,5,,
+
+    """
+}
+
+test "a map marks its suspect areas, and has the same warnings as the comparison" {
+  run_as_written()
+  write_files([zeros_figures], [zeros_change])
+  add_arguments("--from 2010 --to 2020")
+  expect main() == 0 and Log.lines.size == 2
+  (warnings, start) = (copy Log.lines, Stdout.out.lines().size)
+
+  add_arguments("--map 2010")
+  expect main() == 0 and Log.lines[2..] == warnings
+  expect Stdout.out.lines()[start + 1..] == [
+    "02,Birch,1,200,330,130,65.0,yes",
+    "03,Cedar,2,300,310,10,3.3,",
+    "01,Ash,3,100,,,,",
+    "1,Ash,4,,,,,",
+    "2,Birch,4,,,,,",
+  ]
+}
+
+test "a map gives a code to just one area when a renaming isn't listed" {
+  run_as_written()
+  write_files(["2010,7,Ivy,1", "2020,7,Ivycross,2"], [])
+  add_arguments("--from 2010 --to 2020 --map 2020")
+  expect main() == 0 and Stdout.out.lines()[1..] == [",Ivy,1,1,,,,", "7,Ivycross,2,,2,,,"]
+}
+
+test "--map is refused unless it's for one of two years that can be compared" {
+  run_as_written()
+  write_example()
+  (arguments, code, message) = each(
+    ("--map 2020", 2, "--map needs --from and --to"),
+    ("--map 2020 --to 2020", 2, "--from and --to go together"),
+    ("--from 2010 --to 2020 --map 2000", 2, "--map has to be the year of --from or --to"),
+    ("--from 2010 --to 2020 --map 2020 --doubts", 2, "--map and --doubts don't go together"),
+    ("--from 2010 --to 2015 --map 2015", 1, "there are no figures for 2015"),
+    ("--from 2010 --to 2010 --map 2010", 1, "--from and --to are the same year"),
+  )
+  add_arguments(arguments)
+  expect main() == code and Stdout.out.is_empty() and Log.lines[0].contains(message)
+}

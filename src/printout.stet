@@ -1,9 +1,10 @@
-// A comparison as CSV, with the codes that a map needs to draw each area in either year, and its
-// doubts as CSV.
+// A comparison as CSV, with the codes that a map needs to draw each area in either year. There's
+// also a CSV with a row for each district of one year, and one of the comparison's doubts.
 import csv
 import ./comparison { Side }
 import ./doubts { Doubt }
 import ./history { History, Id }
+import ./mapping
 import ./report { Report }
 import ./sheet { Code, Year, code_separator }
 import ./wording
@@ -11,36 +12,54 @@ import ./wording
 pub fn to_csv(past: History, printed: Report) -> Text {
   (earlier, later) = (printed.period.earlier, printed.period.later)
   var writer = csv.Writer.for_programs(',', line_ending: :lf)
-  writer.write_row([
-    "area",
-    "codes_{earlier}",
-    "codes_{later}",
-    "{past.measure}_{earlier}",
-    "{past.measure}_{later}",
-    "change",
-    "percent",
-    "suspect",
-  ])
+  writer.write_row(["area", "codes_{earlier}", "codes_{later}"] + number_headings(past, printed))
 
   (earlier_map, later_map) = (codes_in(past, earlier), codes_in(past, later))
   for at, area in printed.areas {
-    writer.write_row([
-      area.name,
-      codes(earlier_map, area.before),
-      codes(later_map, area.after),
-      number(area.before.total),
-      number(area.after.total),
-      number(area.totals()?.change()),
-      if area.totals() is some(totals) and wording.percent(totals) is some(percent) {
-        percent.trim_prefix("+")
-      } else {
-        ""
-      },
-      if printed.is_suspect[at] { "yes" } else { "" },
-    ])
+    start: List<Text> = [area.name, codes(earlier_map, area.before), codes(later_map, area.after)]
+    writer.write_row(start + number_cells(printed, at))
   }
 
   writer.take_text()
+}
+
+// `year` is one of the two that are compared. Areas are numbered by their rows in `to_csv`.
+pub fn map_to_csv(past: History, printed: Report, year: Year) -> Text {
+  var writer = csv.Writer.for_programs(',', line_ending: :lf)
+  writer.write_row(["code", "name", "area"] + number_headings(past, printed, prefix: "area_"))
+  for row in mapping.rows(past, printed, year) {
+    start: List<Text> = [row.code, past.districts[row.district].label.name, "{row.area + 1}"]
+    writer.write_row(start + number_cells(printed, row.area))
+  }
+
+  writer.take_text()
+}
+
+// `prefix` goes before the headings of the two totals.
+fn number_headings(past: History, printed: Report, prefix: Str = "") -> List<Text> {
+  [
+    "{prefix}{past.measure}_{printed.period.earlier}",
+    "{prefix}{past.measure}_{printed.period.later}",
+    "change",
+    "percent",
+    "suspect",
+  ]
+}
+
+// The cells that end the row of the area at this position, and the rows of its districts.
+fn number_cells(printed: Report, at: Size) -> List<Text> {
+  area = printed.areas[at]
+  [
+    number(area.before.total),
+    number(area.after.total),
+    number(area.totals()?.change()),
+    if area.totals() is some(totals) and wording.percent(totals) is some(percent) {
+      percent.trim_prefix("+")
+    } else {
+      ""
+    },
+    if printed.is_suspect[at] { "yes" } else { "" },
+  ]
 }
 
 // Returns the code of each district on the year's map. If the list leaves out a change, several

@@ -1,3 +1,4 @@
+import ./muddle { Muddle }
 import ./printout
 import ./report { Order, Report }
 import ./samples { example, example_with, history_of, zeros }
@@ -68,42 +69,6 @@ test "a district that lived on through a change points to its row from before it
   expect listed(past) == ["2020,2,B,figures,3,0,,,"]
 }
 
-// These are often alike, and their order as text isn't their order as numbers or without case.
-const codes: [Str; 8] = ["1", "01", "10", "9", "0", "00", "a", "A"]
-const names: [Str; 4] = ["ash", "ÄSH", "Birch", "Elm"]
-
-data Named { code: u8, name: u8 }
-data Counted { year: u8, district: Named, is_blank: Bool }
-data Changed { year: u8, kind: u8, from: Named, to: Named }
-
-// The `steady` districts have a figure in both years, so that there are areas to compare.
-data Muddle { counted: List<Counted>, steady: List<Named>, changed: List<Changed> }
-
-fn Named.cells(self) -> Text { "{codes[@code % 8]},{names[@name % 4]}" }
-
-// Leaves out each row that would have the files refused.
-fn Muddle.history(self) -> History {
-  var counted = copy @counted.first_items(8)
-  for district in @steady.first_items(4) {
-    for year in [u8(2), 1] { counted.push(Counted { year, district, is_blank: false }) }
-  }
-
-  var figure_rows = "2010,5,Oak,1\n2020,5,Oak,2\n", change_rows = ""
-  for _, row in Map.of(counted, row => ((row.year % 3, row.district.code % 8), row)) {
-    count = if row.is_blank { "" } else { "5" }
-    figure_rows.add("{2000 + 10 * Int(row.year % 3)},{row.district.cells()},{count}\n")
-  }
-
-  for row in @changed.first_items(4) {
-    kind = ["merger", "split", "rename"][row.kind % 3]
-    line = "{2005 + 5 * Int(row.year % 5)},{kind},{row.from.cells()},{row.to.cells()}\n"
-    _ = history_of([figure_rows], [change_rows + line]) catch _ { continue }
-    change_rows.add(line)
-  }
-
-  history_of([figure_rows], [change_rows])
-}
-
 // What follows is a slow model, which goes through all the rows for each question.
 fn same_name(one: Label, other: Label) -> Bool {
   text_search.fold(one.name) == text_search.fold(other.name)
@@ -137,8 +102,8 @@ fn model_place(past: History, label: Label) -> Text {
   "changes,{changes.map(row => row.line).min() else panic("nothing names it")}"
 }
 
-test "the doubts are those that a search of every row finds" (muddle: Muddle) {
-  past = muddle.history()
+test "the doubts are those that a search of every row finds" (files: Muddle) {
+  past = files.history()
   expect listed(past) == model_doubts(past).map(((label, year)) => {
     alike = model_lookalikes(past, label, year)
     first =
@@ -148,10 +113,10 @@ test "the doubts are those that a search of every row finds" (muddle: Muddle) {
 }
 
 test "in any order, just the compared areas that add up a lookalike are marked" (
-  muddle: Muddle,
+  files: Muddle,
   order: Order,
 ) {
-  past = muddle.history()
+  past = files.history()
   lookalikes = model_doubts(past).flat_map(((label, year)) => model_lookalikes(past, label, year))
   shown = Report.of(past, period, order)
   text = printout.to_csv(past, shown)

@@ -79,6 +79,25 @@ fn check_report(
   expect shown.overall.after == people(compared, later.year)
 }
 
+// Merging a map's shapes by their area has to give that area's ground, in either year.
+fn check_maps(past: History, earlier: Census, later: Census) {
+  shown = Report.of(past, Period { earlier: earlier.year, later: later.year })
+  compared =
+    csv.rows(printout.to_csv(past, shown), ',')[1..].map(row => plots_drawn(row[1], earlier))
+  for census in [earlier, later] {
+    rows = csv.rows(printout.map_to_csv(past, shown, census.year), ',')
+    expect rows[1..].map(row => "{row[0]},{row[1]}").sorted()
+      == census.places.map(place => place.cells()).sorted()
+    for at, plots in compared {
+      shapes = rows[1..].filter(row => row[2] == "{at + 1}")
+      expect shapes.flat_map(row => plots_drawn(row[0], census)).sorted() == plots
+      for row in shapes {
+        expect row[3] == cell(total_of(plots, earlier)) and row[4] == cell(total_of(plots, later))
+      }
+    }
+  }
+}
+
 fn check_areas(model: Country) {
   past = model.history()
   for index, earlier in model.censuses {
@@ -95,6 +114,7 @@ fn check_areas(model: Country) {
       expected = smallest_areas(later, index)
       expect found.sorted() == expected
       check_report(past, earlier, later, Order.all[later.year % Order.all.size], expected)
+      check_maps(past, earlier, later)
     }
   }
 }

@@ -1,4 +1,7 @@
+import csv
 import ./areas { Period }
+import ./muddle { Muddle }
+import ./printout
 import ./samples { example, history_of }
 
 const period = Period { earlier: 2010, later: 2020 }
@@ -50,4 +53,59 @@ test "a blank code is first in its area" {
     ["2015,merger,1,Ash,3,Oak", "2015,merger,2,Elm,3,Oak"],
   )
   expect listed(past, 2010) == [",Elm,0", "1,Ash,0", "2,Yew,1"]
+}
+
+// A slow model of the printed map's rows, which takes its numbers from the printed comparison.
+fn model_rows(past: History, shown: Report, year: Year) -> List<List<Text>> {
+  compared = csv.rows(printout.to_csv(past, shown), ',')[1..].map(row => copy row[3..])
+  var expected = List<List<Text>>()
+  for at, area in shown.areas {
+    var cells = List<List<Text>>()
+    for id in area.members.filter(each => past.districts[each].exists_in(year)) {
+      label = past.districts[id].label
+      sharers = List.filled_by(past.districts.size, other => other).filter(other => {
+        past.districts[other].exists_in(year) and past.districts[other].label.code == label.code
+      })
+
+      keeps_code = sharers.all(other => area.members.has(other))
+        or sharers.any(
+          other => area.members.has(other) and past.districts[other].listed_in.has(year)
+        )
+      start: List<Text> = [if keeps_code { label.code } else { "" }, label.name, "{at + 1}"]
+      cells.push(start + compared[at])
+    }
+
+    expected.append(cells.sorted())
+  }
+
+  expected
+}
+
+test "the printed map is the slow model's" (files: Muddle) {
+  (past, year) = (files.history(), each(2010, 2020))
+  shown = Report.of(past, period)
+  printed = csv.rows(printout.map_to_csv(past, shown, year), ',')
+  expect printed[1..] == model_rows(past, shown, year)
+  expect printed.size - 1 == past.districts.count(district => district.exists_in(year))
+}
+
+test "a shape is joined to one area at most, and to the one that the comparison gives it" (
+  files: Muddle,
+) {
+  (past, (year, column)) = (files.history(), each((2010, 1), (2020, 2)))
+  shown = Report.of(past, period)
+  var joined = Map<Text, Text>()
+  for row in csv.rows(printout.map_to_csv(past, shown, year), ',')[1..] {
+    if not row[0].is_empty() { expect joined.get_or_insert(row[0], row[2]) == row[2] }
+  }
+
+  for figure in past.figures.filter(row => row.year == year) {
+    expect joined.has(figure.district.code)
+  }
+
+  for at, row in csv.rows(printout.to_csv(past, shown), ',')[1..] {
+    for code in row[column].split('|').filter(each => not each.is_empty()) {
+      expect joined[code] == "{at + 1}"
+    }
+  }
 }

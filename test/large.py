@@ -37,3 +37,16 @@ towns, *unions = csv.DictReader(io.StringIO(done.stdout))
 assert len(towns["codes_2010"].split("|")) == HALF and towns["codes_2020"] == towns["codes_2010"]
 assert (towns["population_2010"], towns["population_2020"]) == (str(100 * HALF), str(101 * HALF))
 assert len(unions) == HALF // 2 and all(area["change"] == "7" for area in unions)
+
+# On a map, the huge area's numbers are on each of its rows.
+for year, step in (("2010", 1), ("2020", 2)):
+    done = subprocess.run([*command, "--map", year], capture_output=True, text=True, timeout=60)
+    assert done.returncode == 0 and done.stderr == "", done.stderr
+
+    expected = [
+        [code, str(number), *list(area.values())[3:]]
+        for number, area in enumerate([towns, *unions], 1)
+        for code in sorted(area[f"codes_{year}"].split("|"))
+    ]
+    rows = [[code, *rest] for code, _, *rest in csv.reader(io.StringIO(done.stdout))][1:]
+    assert len(rows) == HALF + HALF // step and rows == expected

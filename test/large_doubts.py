@@ -41,6 +41,10 @@ suspects = [row.split(",")[1] for row in rows if row.endswith(",yes")]
 assert code == 0 and suspects == [f"C{n:05}" for n in range(STEADY)]
 assert "100,000 doubts and 10,000 suspect areas" in messages[1], messages
 
+code, rows, map_messages = run(figures, "--map", "2020")
+assert code == 0 and len(rows) - 1 == 2 * HALF + STEADY and map_messages == messages, map_messages
+assert [row.split(",")[0] for row in rows if row.endswith(",yes")] == suspects
+
 code, rows, messages = run([f"2010,{n},Ash,n/a" for n in range(2 * HALF)])
 assert code == 1 and rows == []
 assert messages[50:] == ["districts: there are 99950 more mistakes"], messages[50:]

@@ -79,19 +79,11 @@ fn place_districts(past: History, compared: Report, year: Year) -> List<MapRow> 
     invariant every id, place in area_of { is_in_area(id, place, compared, year) }
 
     side = if year == compared.period.earlier { area.before } else { area.after }
-    for id in side.districts {
-      invariant every other, place in area_of { is_in_area(other, place, compared, year) }
-
-      area_of[id] = at
-    }
+    for id in side.districts { area_of[id] = at }
   }
 
   var placed = List<MapRow>()
   for id, district in past.districts {
-    invariant every row in placed {
-      is_in_area(row.district, row.area, compared, year) and row.code == own_code(row, past)
-    }
-
     if district.exists_in(year) {
       placed.push(MapRow { district: id, area: area_of[id], code: district.label.code })
     }

@@ -29,7 +29,7 @@
 - Names are matched without regard to case, accents or extra spaces. In the files, codes have to match exactly, so 007 isn't 7. A code with `|` in it is refused, and so is a control character in a code, a name or the heading of the figures.
 - A district that no listed change begins or ends is taken to be there in every year. Where it has no figure, its area is listed last, has no change, and is left out of the overall total, with a warning.
 - If that leaves several districts with one code in a year, the CSV lists the code only for the one that has a row for that year, even a blank one. If none has, it lists it for none.
-- With `--map`, such a code is kept throughout the area of the district that has the row, and is blank elsewhere. If none has a row, it's kept only if they're all in one area.
+- With `--map`, districts that share a code within one area all keep it, unless another area has a district with that code too. README.md says which area keeps it then.
 - Within an area, the map's rows go by the exact text of the code as it's printed, and then of the name. So a blank code is first.
 - A merger that names one old district is into one that was already there.
 - Changes with the same date happen together, so districts can swap codes, even if they have the same name. A year by itself means 1 January. Two changes in a row to one district need different dates. So does giving a district's code and name to one that a merger or a split makes, which would read the same. With one date they're read together or else refused.

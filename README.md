@@ -30,6 +30,23 @@ The CSV has each area's codes in both years, joined by `|`, for drawing the map.
 
 The CSV is for a mapping program, so its cells are unaltered. To use it in a spreadsheet, import the names and codes as text. Otherwise the spreadsheet may turn the code 007 into 7, which no longer matches the map, and run a name that starts with `=` as a formula.
 
+## Coloring a map
+A mapping program joins a table to its shapes by one code a row. For that, add `--map` with one of the two years. In place of the areas, it prints a row for each district that's taken to be there in that year, whether or not it has a figure. The warnings and the exit code stay the same. It needs `--from` and `--to`, and doesn't go with `--doubts`.
+
+    tmp/main example/figures.csv example/changes.csv --from 2010 --to 2020 --map 2020 > map.csv
+
+    code,name,area,area_population_2010,area_population_2020,change,percent,suspect
+    111,East Carrow,1,58600,66050,7450,12.7,
+    115,Carrow Vale,1,58600,66050,7450,12.7,
+    104,Dunmere,2,13900,12650,-1250,-9.0,
+    …
+
+`area` is the area's place, counting from 1, in the CSV without `--map`. It's the same on both years' maps, so merge an area's shapes by it. Rows are in order of area, and then of code as text.
+
+**The last five cells are the area's, and not the district's.** An area's totals and change repeat on each of its rows, so those columns mustn't be added up.
+
+If a change isn't listed, districts in different areas can seem to have one code in a year. Each still has its row, but so that no shape is joined to two areas, the code is blank outside the area that has the year's row of figures for it. If none has, it's blank in them all. `--doubts` lists every district whose code is blank.
+
 ## Where the files disagree
 Say that the figures have Ash (01) and Birch (02), but a spreadsheet has dropped the zeros from their merger: `2015,merger,1,Ash,2,Birch`. The merger is then about two other districts, and Birch (02) seems to have grown by all of Ash. The program shows what to mend, and which numbers not to publish meanwhile.
 
@@ -104,11 +121,18 @@ These go by years, so the order of the changes within one year is only tested. S
 
 The order of the doubts, the lines that they point to, and the number of lookalikes and the first one that's shown are only tested. So is ignoring case and accents in a name.
 
+**On a map** of either year:
+- Each district that's taken to be there in that year has exactly one row, and no other district has any.
+- A row's area is the one that counts its district in that year.
+- No code is on the rows of two areas. A row has its district's own code, or else a blank, and that only if a district in another area has the same code.
+
+Which area keeps a shared code, the order of the rows, and printing each with its area's number and last five cells are only tested.
+
 **In browsing:**
 - A district is among the matches for its own name or code. Tidying the spaces in what's typed, ignoring case and accents, and the order of the matches are only tested.
 - A family tree has all of a district's own predecessors and successors, and all of theirs in turn except after a "…". It has nobody who isn't a predecessor or a successor. That it goes a full eight generations is only tested.
 - Dividing a district's list of figures into pages skips and repeats none. Making that list, fitting each page on the screen, and turning the pages are only tested.
 
-**Also only tested:** reading the CSV files, which files are accepted and which refused, the messages about them, that no district is made up, that the CSV has each code in just its own area, the order of the areas, the note about a reused code, the keys, what stays in view in a small terminal, and how the screens and the CSV show all of the above. A year whose total is too large to count is refused, and each sum is checked for overflow at run time as well.
+**Also only tested:** reading the CSV files, which files are accepted and which refused, the messages about them, that no district is made up, that the CSV of areas has each code in just its own area, the order of the areas, the note about a reused code, the keys, what stays in view in a small terminal, and how the screens and the CSV show all of the above. A year whose total is too large to count is refused, and each sum is checked for overflow at run time as well.
 
-The main tests make random changes to a country of known plots. They reuse codes and names, pass codes between namesakes, put many changes on one date, and leave figures out. Then they check the areas, the printed CSV and the family trees against the plots. Others read back every figure and tour every list, at random sizes from 40 by 12 up, with long names and huge counts. The printed doubts and suspect areas are checked against a slow search of every row, on random files full of namesakes and leading zeros. test/large.py loads and compares 100,000 districts, and test/large_doubts.py lists 100,000 doubts among namesakes. Each run takes about a second.
+The main tests make random changes to a country of known plots. They reuse codes and names, pass codes between namesakes, put many changes on one date, and leave figures out. Then they check the areas, the printed CSV, both years' maps and the family trees against the plots. Others read back every figure and tour every list, at random sizes from 40 by 12 up, with long names and huge counts. The printed doubts, suspect areas and maps are checked against a slow search of every row, on random files full of namesakes and leading zeros. test/large.py loads, compares and maps 100,000 districts, and test/large_doubts.py lists 100,000 doubts among namesakes. Each run takes about a second.

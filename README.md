@@ -96,22 +96,22 @@ Every row that has a bad cell is reported in one run, with its file and line, th
 The areas are only as good as the list of changes. One that's left out often shows as an area with "no figure", but a border that moved between two districts that both kept their names leaves no sign. Nor does a district that gains ground before the files first name it, since it looks new. So give every district a row in the first year that it was there, even a blank one.
 
 ## What's proved, and what's tested
-The proofs begin once the files have been read into rows, and end at what's handed to the screens and the CSV.
+The proofs begin once the files have been read into rows, and end at what's handed to the screens and the CSV. They take the files as true, so they can't catch a change that isn't listed. Names count as the same if they differ only in case or accents, and that matching is only tested.
 
 **From the rows to the districts,** for any files that are accepted:
 - Each row of figures lands in exactly one district that's there in its year. That district has the row's code and name, and the row's count, or none if it's blank. No district has any other figure.
-- Each listed change links a district with its old code and name to one with its new ones. Its year is when the first ended and the second began.
-- The only other links carry a district on under its own code and name, in the year of a listed change that names it. So a reused code alone ties nothing together.
+- Each listed change links its old district to its new one. The old one ends in the change's year, and the new one begins then.
+- Any other link joins a district to its next self, with the same code and name, in the year of a listed change that names it. So reusing a code under another name ties nothing together.
 - A district that ended has a successor, and one that began has a predecessor.
 
-These go by years, so the order of the changes within one year is only tested. So is working out which districts live on through a change, which the areas depend on.
+The areas depend on three things that are only tested: the order of the changes within one year, which districts live on through a change, and whether a district that gains ground is new or was already there.
 
 **For any two years,** in any of the table's orders:
-- Every district in either year is in exactly one area, and every area has a district in both. That includes a district that's only taken to be there, with no row for the year.
-- No change between the two years moves ground into or out of an area. Ground that passes through several changes ends in the area where it began.
-- No area could be smaller: any set of districts that no such change crosses has all of an area or none of it.
+- Every district in either year is in exactly one area, even one that has no row for the year. Every area has at least one district in each year.
+- No listed change between the two years moves ground into or out of an area. Ground that passes through several changes ends in the area where it began.
+- No area could be smaller: dividing it would cut a link that was made between the two years.
 - An area's total for a year is the sum of the whole figures of its districts in that year. If one is missing, there's no total.
-- The overall totals add up just the areas that have a total in both years, and the warning's number counts the rest.
+- The overall totals add up just the areas that have a total in both years. The rest are counted in the warning about areas that aren't compared.
 - A percentage is worked out to the nearest tenth. Which way a half goes is only tested.
 
 **Where the files disagree,** for any two years:
@@ -119,18 +119,18 @@ These go by years, so the order of the changes within one year is only tested. S
 - In any of the table's orders, an area is suspect just when it has both totals and adds up a lookalike of some doubt.
 - What's proved above about districts, areas and totals holds whatever doubts and lookalikes there are.
 
-The order of the doubts, the lines that they point to, and the number of lookalikes and the first one that's shown are only tested. So is ignoring case and accents in a name.
+The order of the doubts, the lines that they point to, the number of lookalikes and which one is shown are only tested.
 
 **On a map** of either year:
 - Each district that's taken to be there in that year has exactly one row, and no other district has any.
 - A row's area is the one that counts its district in that year.
-- No code is on the rows of two areas. A row has its district's own code, or else a blank, and that only if a district in another area has the same code.
+- No code is on the rows of two areas. A row has its district's own code or a blank. It's blank only if a district in another area has that code in that year.
 
 Which area keeps a shared code, the order of the rows, and printing each with its area's number and last five cells are only tested.
 
 **In browsing:**
-- A district is among the matches for its own name or code. Tidying the spaces in what's typed, ignoring case and accents, and the order of the matches are only tested.
-- A family tree has all of a district's own predecessors and successors, and all of theirs in turn except after a "…". It has nobody who isn't a predecessor or a successor. That it goes a full eight generations is only tested.
+- Typing a district's whole name or code finds it. Finding it by part of a name, ignoring extra spaces, leaving out districts that don't match, and the order of the matches are only tested.
+- A family tree has a district's predecessors, their predecessors and so on, except beyond a "…". The same goes for its successors, and it has no other district. Drawing each on the right branch, and going a full eight generations, are only tested.
 - Dividing a district's list of figures into pages skips and repeats none. Making that list, fitting each page on the screen, and turning the pages are only tested.
 
 **Also only tested:** reading the CSV files, which files are accepted and which refused, the messages about them, that no district is made up, that the CSV of areas has each code in just its own area, the order of the areas, the note about a reused code, the keys, what stays in view in a small terminal, and how the screens and the CSV show all of the above. A year whose total is too large to count is refused, and each sum is checked for overflow at run time as well.

@@ -2,7 +2,7 @@
 import sockets { FakeSignals }
 import system { FakeDisk, FakeEnv, FakeLog, FakeStdin, FakeStdout }
 import unix { FakeTerminal }
-import ./samples { example_changes, example_figures, zeros_change, zeros_figures }
+import ./samples { border_figures, example_changes, example_figures, zeros_change, zeros_figures }
 
 const ctrl_q = "\x11"
 
@@ -158,6 +158,28 @@ test "each bad row of both files has one message" {
   expect main() == 1 and Stdout.out.is_empty()
   expect Log.lines
     == [bad_count_on(2), "districts: figures.csv, line 3: \"20x0\" isn't a year", fusion_on(2)]
+}
+
+test "a year under 1000 is a bad cell in either file, alone or in a full date" {
+  run_as_written()
+  write_files(
+    [border_figures, "210,3,Cedar,5"],
+    [
+      "15,split,1,Ash,2,Birch",
+      "0215-04-01,split,1,Ash,2,Birch",
+      "999,split,2,Birch,1,Ash",
+      "1000,split,2,Birch,1,Ash",
+    ],
+  )
+  add_arguments("--from 2010 --to 2020")
+  expect main() == 1 and Stdout.out.is_empty()
+  expect Log.lines.map(line => copy line.cut_text(" isn't").0) == [
+    `districts: figures.csv, line 6: "210"`,
+    `districts: changes.csv, line 2: "15"`,
+    `districts: changes.csv, line 3: "0215-04-01"`,
+    `districts: changes.csv, line 4: "999"`,
+  ]
+  expect Log.lines.all(line => line.contains("use a four-digit year"))
 }
 
 test "just the bad rows are reported, wherever they are" (are_bad: List<(Bool, Bool)>) {

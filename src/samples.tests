@@ -40,6 +40,14 @@ pub const zeros_figures = """
 
 pub const zeros_change = "2015,merger,1,Ash,2,Birch"
 
+// Half of Ash has gone to Birch, which only a listed change can show.
+pub const border_figures = """
+  2010,1,Ash,100
+  2010,2,Birch,100
+  2020,1,Ash,50
+  2020,2,Birch,150
+  """
+
 // One district, with a population of 100,000 plus the year for each year from 1960 to 2025.
 pub fn yearly() -> History {
   var rows = ""

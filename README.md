@@ -69,7 +69,7 @@ When a comparison with doubts is printed, a line on standard error counts them a
 They're in order of code as text, then year, then name. `file` and `line` say where to look, and `lookalikes` is their number. The last three cells give the first lookalike in the figures, or are blank.
 
 ## The two files
-Both are CSV in UTF-8, with a heading row. Columns and rows can be in any order.
+Both are CSV in UTF-8, with a heading row. Columns and rows can be in any order. A year has four digits, so one under 1000 is a bad cell, alone or in a full date.
 
 Every row that has a bad cell is reported in one run, with its file and line, the figures first. After 50 messages, the rest are only counted. A mistake that stops a file being read, such as a missing column or broken CSV, is that file's only message. Once neither file has any of those, clashes between rows are reported one at a time, such as a code with two rows in a year. The exit code is 1 for all of them.
 

@@ -34,7 +34,10 @@ fn parse_date(row: Row, column: Size) -> Date {
   cell = row.cells[column]
   date = if sheet.parse_year(cell) is some(year) { Date.of(year, 1, 1) } else { Date.parse(cell) }
   if date is some(valid) and Year.of(valid.year) is not none { return valid }
-  fail row.mistake("\"{cell}\" isn't a year, or a date such as 2015-04-01")
+
+  // The padding finds the year of a date such as 15-04-01.
+  advice = sheet.year_advice(cell.parse_digits(10) else Date.parse(cell.pad_start(10, '0'))?.year)
+  fail row.mistake("\"{cell}\" isn't a year, or a date such as 2015-04-01{advice}")
 }
 
 fn parse_kind(row: Row, column: Size) -> Kind {

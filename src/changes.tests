@@ -25,9 +25,10 @@ test "a year stands for its first day" {
 test "the list may be empty" { expect parse(headings).is_empty() }
 
 test "a date has to be real" {
-  date = each("", "0", "0000-01-01", "2015-02-30", "1/4/2015")
+  date = each("", "0", "0000-01-01", "2015-02-30", "1/4/2015", "01-04-2015")
+  advice = if date is "0" | "0000-01-01" { ": use a four-digit year, from 1000 on" } else { "" }
   expect refusal("{headings}{date},split,1,Ashby,2,Brook")
-    == "2: \"{date}\" isn't a year, or a date such as 2015-04-01"
+    == "2: \"{date}\" isn't a year, or a date such as 2015-04-01{advice}"
 }
 
 test "a mistake is reported with its line" {

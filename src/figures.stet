@@ -29,8 +29,9 @@ pub fn parse(text: Str, heading: Str? = none) -> Unchecked {
   }
 
   rows = source.parse_rows(row => {
-    year = sheet.parse_year(row.cells[year_column])
-      else fail row.mistake("\"{row.cells[year_column]}\" isn't a year")
+    cell = row.cells[year_column]
+    year = sheet.parse_year(cell)
+      else fail row.mistake("\"{cell}\" isn't a year{sheet.year_advice(cell.parse_digits(10))}")
     district = row.label(code_column, name_column)
     Figure { line: row.line, year, district, count: parse_count(row, count_column) }
   })

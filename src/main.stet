@@ -21,15 +21,18 @@ import ./sheet { BadRows, Mistake, Year }
 import ./view
 import ./wording
 
+// Unlike a Year, this may be one that no file can have. There are then just no figures for it.
+type AskedYear = Int where 1 <= it <= 9999
+
 // Browses districts through mergers, splits and renamings.
 data Options {
   figures: cli.File,
   changes: cli.File,
-  column: Text?,  // the heading of the figures to use, if there are several
-  from: Year?,    // print the comparison of this year and --to as CSV, with no screen
-  to: Year?,      // the other year to compare
-  doubts: Bool,   // print the districts that have no row for --from or --to, and not the areas
-  map: Year?,     // print a row for each district of this year, which is --from or --to
+  column: Text?,     // the heading of the figures to use, if there are several
+  from: AskedYear?,  // print the comparison of this year and --to as CSV, with no screen
+  to: AskedYear?,    // the other year to compare
+  doubts: Bool,      // print the districts that have no row for --from or --to, and not the areas
+  map: AskedYear?,   // print a row for each district of this year, which is --from or --to
 }
   where (from is none) == (to is none), "--from and --to go together",
     not doubts or from is not none, "--doubts needs --from and --to",
@@ -139,12 +142,14 @@ fn print_doubts(past: History, printed: [Doubt]) {
   }
 }
 
-fn period_in(past: History, from: Year, to: Year) -> Period {
-  for year in [from, to] {
-    if not past.years.has(year) { fail Failure { message: "there are no figures for {year}" } }
-  }
+fn year_in(past: History, asked: AskedYear) -> Year {
+  past.years.first_where(year => year == asked)
+    else fail Failure { message: "there are no figures for {asked}" }
+}
 
-  Period.between(from, to) else fail Failure { message: "--from and --to are the same year" }
+fn period_in(past: History, from: AskedYear, to: AskedYear) -> Period {
+  Period.between(year_in(past, from), year_in(past, to))
+    else fail Failure { message: "--from and --to are the same year" }
 }
 
 fn browse(atlas: Atlas) -> u8 {
@@ -169,7 +174,7 @@ fn run(options: Options) -> u8 {
   if options.doubts {
     print_doubts(past, doubts.find(past, period))
   } else {
-    print_report(past, Report.of(past, period), options.map)
+    print_report(past, Report.of(past, period), options.map.map(year => year_in(past, year)))
   }
 
   0

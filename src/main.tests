@@ -125,6 +125,7 @@ test "years that can't be compared are refused" {
   run_as_written()
   (arguments, code, message) = each(
     ("--from 2010 --to 2015", 1, "there are no figures for 2015"),
+    ("--from 15 --to 2020", 1, "there are no figures for 15"),
     ("--from 2010 --to 2010", 1, "--from and --to are the same year"),
     ("--from 2010", 2, "--from and --to go together"),
     ("--doubts", 2, "--doubts needs --from and --to"),

@@ -4,7 +4,8 @@ import csv
 import text_search
 import unicode
 
-pub type Year = Int where 1 <= it <= 9999
+// A smaller number is a slip, such as 15 for 2015, and would put its row before all the others.
+pub type Year = Int where 1000 <= it <= 9999
 
 // Something that's wrong on a line of an input file.
 pub data Mistake { line: Size, message: Text }
@@ -107,3 +108,8 @@ pub fn Row.label(self, code_column: Size, name_column: Size) -> Label {
 }
 
 pub fn parse_year(text: Str) -> Year? { Year.of(try text.parse_digits(10)) }
+
+// Ends the message about a bad cell. `year` is the number that it has for one, if any.
+pub fn year_advice(year: Int?) -> Str {
+  if year is some(number) and number < 1000 { ": use a four-digit year, from 1000 on" } else { "" }
+}

@@ -2,7 +2,10 @@
 import sockets { FakeSignals }
 import system { FakeDisk, FakeEnv, FakeLog, FakeStdin, FakeStdout }
 import unix { FakeTerminal }
-import ./samples { border_figures, example_changes, example_figures, zeros_change, zeros_figures }
+import ./samples {
+  border_figures, cedar_figures, example_changes, example_figures, late_changes, zeros_change,
+  zeros_figures,
+}
 
 const ctrl_q = "\x11"
 
@@ -413,4 +416,61 @@ test "--map is refused unless it's for one of two years that can be compared" {
   )
   add_arguments(arguments)
   expect main() == code and Stdout.out.is_empty() and Log.lines[0].contains(message)
+}
+
+const border_apart = "Ash,1,1,100,50,-50,-50.0,\nBirch,2,2,100,150,50,50.0,\n"
+const border_together = "Ash + Birch,1|2,1|2,200,200,0,0.0,\n"
+
+fn printed_rows() -> Text {
+  Stdout.out.cut('\n').1?.utf8() else panic("there's a heading")
+}
+
+const late_warning = "districts: 2 splits are dated partway through 2010, starting on line 3 of "
+  + "the changes. Such a split is taken to come before that year's count. Any that came after it "
+  + "should be dated in 2011."
+
+test "splits that may have come after the earlier count bring a warning, and change no number" {
+  run_as_written()
+  write_files([border_figures], [late_changes])
+  (arguments, rows) = each(
+    ("--from 2010 --to 2020", border_apart),
+    ("--from 2020 --to 2010 --map 2020", "1,Ash,1,100,50,-50,-50.0,\n2,Birch,2,100,150,50,50.0,\n"),
+  )
+  add_arguments(arguments)
+  expect main() == 0 and printed_rows() == rows and Log.lines == [late_warning]
+}
+
+test "p warns of late splits too" {
+  run_as_written()
+  write_files([border_figures], [late_changes])
+  Stdin.after(1s, "\t\r\rp")
+  expect main() == 0 and Stdout.out.ends_with(border_apart) and Log.lines == [late_warning]
+}
+
+test "--doubts doesn't warn of late splits" {
+  run_as_written()
+  write_files([border_figures], [late_changes])
+  add_arguments("--from 2010 --to 2020 --doubts")
+  expect main() == 0 and Log.lines.is_empty()
+}
+
+test "no other change is late" {
+  run_as_written()
+  (change, rows) = each(
+    ("2009-12-31,split,1,Ash,2,Birch", border_apart),
+    ("2010,split,1,Ash,2,Birch", border_apart),
+    ("2011,split,1,Ash,2,Birch", border_together),
+    ("2020-12-31,split,1,Ash,2,Birch", border_together),
+    ("2010-06-01,merger,3,Cedar,2,Birch", border_apart),
+  )
+  write_files([border_figures], [change])
+  add_arguments("--from 2010 --to 2020")
+  expect main() == 0 and printed_rows() == rows and Log.lines.is_empty()
+}
+
+test "the warning about late splits comes last" {
+  run_as_written()
+  write_files([border_figures, cedar_figures], [late_changes])
+  add_arguments("--from 2010 --to 2020")
+  expect main() == 0 and Log.lines.size == 3 and Log.lines[2] == late_warning
 }

@@ -48,6 +48,16 @@ pub const border_figures = """
   2020,2,Birch,150
   """
 
+// The last two may have come after the count of 2010.
+pub const late_changes = """
+  2010-01-01,split,1,Ash,2,Birch
+  2010-12-31,split,1,Ash,2,Birch
+  2010-01-02,split,2,Birch,1,Ash
+  """
+
+// One of these areas can't be compared, and it makes the other suspect.
+pub const cedar_figures = "2010,03,Cedar,10\n2020,03,Cedar,11\n2020,3,Cedar Vale,5"
+
 // One district, with a population of 100,000 plus the year for each year from 1960 to 2025.
 pub fn yearly() -> History {
   var rows = ""

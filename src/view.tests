@@ -1,6 +1,6 @@
 // A Session runs the view with no terminal.
 import ./figures { Count }
-import ./samples { example, history_of, yearly, zeros }
+import ./samples { border_figures, cedar_figures, example, history_of, late_changes, yearly, zeros }
 
 const up = "\x1b[A"
 const right = "\x1b[C"
@@ -721,4 +721,23 @@ test "the longest total leaves room for a suspect area and the keys" {
   frame = tester.press([compare_first])
   expect selection_in(frame).starts_with("?") and frame.text().contains("─ Ash")
   expect squeezed(frame.text()).ends_with("p CSV d doubts / find Tab browse q quit")
+}
+
+test "80 by 24 has room to count the late splits, beside the other warnings" {
+  var tester = Tester.new(history_of([border_figures, cedar_figures], [late_changes]))
+  frame = tester.press([compare_first])
+  expect list_lines(frame, 1).map(line => squeezed(line)) == [
+    "Ash 100 50 -50 -50.0",
+    "Birch 100 150 +50 +50.0",
+    "? Cedar 10 11 +1 +10.0",
+    "Cedar Vale no figure 5",
+  ]
+  for text in [
+    "Total: 210 → 211",
+    "1 area lacks a figure, and isn't compared.",
+    "1 area is suspect",
+    "2 splits in 2010 may have come after the count.",
+  ] {
+    expect frame.text().contains(text)
+  }
 }

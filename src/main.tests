@@ -474,3 +474,36 @@ test "the warning about late splits comes last" {
   add_arguments("--from 2010 --to 2020")
   expect main() == 0 and Log.lines.size == 3 and Log.lines[2] == late_warning
 }
+
+// A change is dated in a year that has figures, or in one beside it.
+data Dated { kind: u8, decade: u8, offset: u8, day: u8 }
+
+const days: [Str; 5] = ["", "-01-01", "-01-02", "-02-01", "-12-31"]
+
+test "a comparison is printed with the warning exactly when it has late rows" (
+  drawn: List<Dated>,
+  is_backward: Bool,
+  has_map: Bool,
+) {
+  run_as_written()
+  (earlier, later) = each((2000, 2010), (2000, 2020), (2010, 2020))
+  var rows = "", late_lines = List<Int>()
+  for at, row in drawn.first_items(12) {
+    (year, day) = (2000 + 10 * Int(row.decade % 3) + [0, 0, -1, 1][row.offset % 4], row.day % 5)
+    kind = ["split", "merger", "rename"][row.kind % 3]
+    rows.add("{year}{days[day]},{kind},a{at},Elm,b{at},Oak\n")
+    if kind == "split" and year == earlier and day >= 2 { late_lines.push(at + 2) }
+  }
+
+  write_files(["2000,1,Ash,90", border_figures], [rows])
+  (from, to) = if is_backward { (later, earlier) } else { (earlier, later) }
+  add_arguments("--from {from} --to {to}{if has_map { " --map {to}" } else { "" }}")
+  expect main() == 0
+  warnings = Log.lines.filter(line => line.contains("split"))
+  expect warnings.size == min(late_lines.size, 1)
+  for warning in warnings {
+    expect Log.lines.last() == warning
+    expect warning.starts_with("districts: {late_lines.size} split")
+    expect warning.contains(" line {late_lines[0]} ") and warning.ends_with(" {earlier + 1}.")
+  }
+}

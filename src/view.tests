@@ -405,8 +405,16 @@ test "the selected area stays in view when the terminal shrinks" {
 }
 
 // A country in which any list can be long, and any name, code or total wide. `merged` districts
-// become one, and `steady` ones never change. Each name begins with a word of its own.
-data Crowd { merged: Amount, steady: Amount, more_years: Amount, count: Count, padding: Padding }
+// become one, and `steady` ones never change. Each name begins with a word of its own. With
+// `is_late`, a border moves partway through the first year.
+data Crowd {
+  merged: Amount,
+  steady: Amount,
+  more_years: Amount,
+  count: Count,
+  padding: Padding,
+  is_late: Bool,
+}
 
 fn Crowd.cells(self, code: Int, number: Int) -> Text {
   "{@padding.after("{code}")},{@padding.after("D{number.zero_pad(3)}")}"
@@ -425,7 +433,8 @@ fn Crowd.history(self) -> History {
     rows.add("1901,{@cells(number, number)},5\n1902,{@cells(number, number)},6\n")
   }
 
-  history_of([rows], [mergers], @padding.after("people"))
+  split = if @is_late { "1901-06-01,split,{@cells(1, 1)},{@cells(2, 2)}" } else { "" }
+  history_of([rows], [mergers, split], @padding.after("people"))
 }
 
 // What a screen has to show. `choice` is the name or the year that Enter would act on, and `lines`
@@ -521,6 +530,10 @@ fn comparison_listing(past: History, comparer: Comparer, frame: tui.Frame) -> Li
     kept.push("Total: {report.overall.before.with_commas()} → {report.overall.after.with_commas()}")
   }
 
+  is_late = report.period.earlier == 1901 and past.changes.any(row => row.kind is :split)
+  expect frame.text().contains("1 split in 1901 may have come after the count.")
+    == (is_late and frame.columns >= 80 and frame.rows >= 24)
+
   is_marked = report.is_suspect[comparer.selected]
   Listing { count: report.areas.size, choice: area.name, is_marked, lines, kept }
 }
@@ -590,7 +603,7 @@ test "from 40 by 12 up, every screen shows its selected row and all that has to 
 test "a narrow screen names its selected row beside figures of any width" {
   count = Int(10).pow(each(0..=18))
   padding: Padding = each(:nothing, :short, :wide)
-  crowd = Crowd { merged: 0, steady: 1, more_years: 0, count, padding }
+  crowd = Crowd { merged: 0, steady: 1, more_years: 0, count, padding, is_late: false }
   check_tour(crowd, (each(40, 41, 43), 12), [:move(:last), :move(:first)])
 }
 
@@ -601,6 +614,7 @@ test "the most crowded screens fit at every height" {
     more_years: 30,
     count: Int.max_value(),
     padding: :unbroken,
+    is_late: each(false, true),
   }
 
   (columns, rows) = (each(40, 80), each(12..25))
@@ -612,7 +626,15 @@ test "the most crowded screens fit at every height" {
 const compare_first = "\t\r\r"
 
 test "a suspect area whose name is cut short keeps its mark, and is named below the table" {
-  crowd = Crowd { merged: 0, steady: 0, more_years: 0, count: 20_000_000, padding: :short }
+  crowd = Crowd {
+    merged: 0,
+    steady: 0,
+    more_years: 0,
+    count: 20_000_000,
+    padding: :short,
+    is_late: false,
+  }
+
   check_tour(crowd, (40, 12), [])
   var tester = Tester.new(crowd.history(), (40, 12))
   frame = tester.press([compare_first])

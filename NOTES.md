@@ -18,6 +18,7 @@
 12. A lookalike is only a hint. It never joins districts, or changes an area, a total or a family tree.
 13. With `--map`, each district that's taken to be there in the map's year has exactly one row, and no other district has any.
 14. The numbers on such a row are those of its area in the comparison.
+15. A comparison is printed with the warning about late splits exactly when it has any.
 
 ## Other rules
 - A district is its code and name together, ignoring case and accents, until a change ends it. So Tân Phú and Tân Phù under one code are one district, and a renaming that the list leaves out shows as two that can't be compared.
@@ -44,6 +45,7 @@
 - Under 24 rows, the warning about areas that aren't compared takes one line, and the search's tree preview shrinks, until under 16 it goes. Under 20, the program's title and the comparison's lower panel go.
 - Wide figures can leave a table no room for names. So the separator below it names the selected area when the lower panel has gone, and an area's selected district under 80 columns.
 - Under 80 columns, the table of areas has no Change column. Under 24 rows, it doesn't say how many areas are suspect, but each keeps its `?`.
+- Under 80 columns or 24 rows, the screen doesn't count the late splits. Printing still warns of them.
 - In the order of doubts, only the name ignores case and accents. Codes go by their exact text, so 10 is before 9, and B before a.
 - A doubt's name is spelled as in its family tree, and a lookalike's as in its own row. A blank row can be a lookalike.
 - The list of doubts opens at its first row, and stays open until Esc. Meanwhile Tab returns to it from any tree or search, and the selected area stays as it was.

@@ -134,6 +134,11 @@ fn print_report(past: History, printed: Report, map_year: Year? = none) {
     warning = wording.doubt_warning(printed.doubts.size, printed.suspect_count())
     Log.line("districts: {system.unquoted_line(warning)}")
   }
+
+  if printed.late_lines.min() is some(first_line) {
+    warning = wording.late_warning(printed.late_lines.size, first_line, printed.period.earlier)
+    Log.line("districts: {system.unquoted_line(warning)}")
+  }
 }
 
 fn print_doubts(past: History, printed: [Doubt]) {

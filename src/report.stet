@@ -1,6 +1,7 @@
 // A comparison as the user reads it: in an order, with its overall totals and its doubts.
 import text_search
 import ./areas { Period }
+import ./changes { Change }
 import ./comparison { Area, Totals }
 import ./doubts { Doubt }
 import ./history { History }
@@ -12,8 +13,9 @@ pub table Order | title: Str       | next: Order {
 }
 
 // `overall` covers all the areas but the `incomplete_count` that lack a figure, and `is_suspect`
-// has an entry for each area. Only this module can make or change a Report, so whatever shows one
-// can rely on the claims.
+// has an entry for each area. `late_lines` are the lines of the splits that may have come after the
+// earlier count, though they're taken to come before it. Only this module can make or change a
+// Report, so whatever shows one can rely on the claims.
 pub type Report {
   pub readonly period: Period,
   pub readonly order: Order,
@@ -22,6 +24,7 @@ pub type Report {
   pub readonly incomplete_count: Size,
   pub readonly doubts: List<Doubt>,
   pub readonly is_suspect: List<Bool>,
+  pub readonly late_lines: List<Size>,
 }
   claim comparison.is_total_of_comparable(@overall, @areas)
   claim @incomplete_count == @areas.count(area => not comparison.has_both_totals(area))
@@ -56,8 +59,16 @@ pub fn Report.of(past: History, period: Period, order: Order = :name) -> Report 
     incomplete_count: compared.count(area => area.totals() is none),
     is_suspect: doubts.find_suspects(past, period, found, compared),
     doubts: found,
+    late_lines: past.changes.filter(row => is_late(row, period)).map(row => row.line),
     areas: compared,
   }
+}
+
+// A year by itself is read as 1 January, which no count comes before.
+fn is_late(row: Change, period: Period) -> Bool {
+  row.kind is :split
+    and row.date.year == period.earlier
+    and (row.date.month, row.date.day) != (1, 1)
 }
 
 pub fn Report.suspect_count(self) -> Size { @is_suspect.count(each => each) }

@@ -554,8 +554,12 @@ fn Tester.check_screen(edit self) {
   expect selection.contains(name)
     or is_cut and (screen.contains("─ {name}") or screen.contains("╯ ╭ {name}"))
 
-  if @state.browser is not none and not @state.is_comparing and @state.picker is none {
-    expect items_in(frame).any(item => item != "…")
+  if @state.browser is some(browser) and not @state.is_comparing and @state.picker is none {
+    if @atlas.past.districts[browser.choice()].ended == 1901 {
+      expect screen.contains("It wasn't there in any year that has figures.")
+    } else {
+      expect items_in(frame).any(item => item != "…")
+    }
   }
 }
 

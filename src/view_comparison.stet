@@ -104,6 +104,13 @@ fn area_table(edit comparer: Comparer, past: History, room: Room) {
     if room.fits_whole_warning() and report.suspect_count() > 0 {
       ui.label(wording.suspect_warning(report.suspect_count()), style: warning)
     }
+
+    if room.fits_whole_warning() and not room.is_narrow() and not report.late_lines.is_empty() {
+      ui.label(
+        wording.brief_late_warning(report.late_lines.size, report.period.earlier),
+        style: warning,
+      )
+    }
   })
 }
 

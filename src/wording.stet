@@ -2,6 +2,7 @@
 import ./comparison { Totals }
 import ./figures { Count }
 import ./history { District }
+import ./sheet { Year }
 
 pub fn lifespan(district: District) -> Text {
   match (district.began, district.ended) {
@@ -49,4 +50,15 @@ pub fn suspect_warning(area_count: Size) -> Text {
 pub fn doubt_warning(doubt_count: Size, suspect_count: Size) -> Text {
   counts = "{doubt_count.with_noun("doubt")} and {suspect_count.with_noun("suspect area")}"
   "the comparison has {counts}. To list the doubts, use --doubts with --from and --to."
+}
+
+pub fn late_warning(split_count: Size, first_line: Size, year: Year) -> Text {
+  subject = split_count.with_noun("split is", "splits are")
+  "{subject} dated partway through {year}, starting on line {first_line} of the changes. "
+    + "Such a split is taken to come before that year's count. "
+    + "Any that came after it should be dated in {year + 1}."
+}
+
+pub fn brief_late_warning(split_count: Size, year: Year) -> Text {
+  "{split_count.with_noun("split")} in {year} may have come after the count."
 }

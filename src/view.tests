@@ -767,3 +767,43 @@ test "80 by 24 has room to count the late splits, beside the other warnings" {
     expect frame.text().contains(text)
   }
 }
+
+// The tree of the newer Birch or the older, which has to be the same in the search's preview.
+fn birch_tree(take past: History, is_newer: Bool) -> List<Text> {
+  var tester = Tester.new(past)
+  preview = panels(tester.press(["birch", if is_newer { "" } else { down }]))[1]
+  expect panels(tester.press(["\r"]))[0].filter(line => not line.is_empty()) == preview
+  preview.map(line => squeezed(line))
+}
+
+const moved_border = "2015,split,1,Ash,2,Birch"
+
+test "a district that a border moves toward has gained ground, and hasn't merged" {
+  past = history_of([border_figures], [moved_border])
+  expect birch_tree(past, is_newer: true)
+    == ["┌─ Ash (1) split 2015", "├─ Birch (2) gained ground 2015", "● Birch (2) since 2015"]
+  expect birch_tree(past, is_newer: false)
+    == ["● Birch (2) until 2015", "└─ Birch (2) gained ground 2015"]
+}
+
+test "it has merged if there's also a merger into it on that date" {
+  past =
+    history_of([border_figures, "2010,3,Cedar,10"], [moved_border, "2015,merger,3,Cedar,2,Birch"])
+  expect birch_tree(past, is_newer: true) == [
+    "┌─ Ash (1) split 2015",
+    "├─ Cedar (3) merged 2015",
+    "├─ Birch (2) merged 2015",
+    "● Birch (2) since 2015",
+  ]
+}
+
+test "a merger on another day of that year doesn't make it one" {
+  past = history_of([border_figures], [moved_border, "2015-06-01,merger,3,Cedar,2,Birch"])
+  expect birch_tree(past, is_newer: true) == [
+    "┌─ Cedar (3) merged 2015",
+    "│ ┌─ Ash (1) split 2015",
+    "│ ├─ Birch (2) gained ground 2015",
+    "├─ Birch (2) merged 2015",
+    "● Birch (2) since 2015",
+  ]
+}

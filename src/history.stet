@@ -174,6 +174,17 @@ pub fn build(take loaded: Figures, take listed: List<Change>) -> History {
     }
   }
 
+  // No link is called a merger unless one into its new district is listed.
+  claim if succeeds {
+    every link in result.links {
+      link.kind is not :merger or any row in listed {
+        row.kind is :merger
+          and row.date.year == link.year
+          and is_same(row.to, result.districts[link.to].label)
+      }
+    }
+  }
+
   figures_by_year = loaded.rows.group_by(row => row.year)
   changes_by_year = by_year(listed)
 

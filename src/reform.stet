@@ -1,7 +1,7 @@
 // A reform is all the changes of one date, which take effect together. This module checks that they
 // make sense as a whole, and adds the rows that lists usually leave unsaid.
 import ./changes { Change }
-import ./sheet { LabelKey, Mistake }
+import ./sheet { LabelKey, Mistake, is_same }
 
 // How many rows lead out of and into each district, and which pairs of districts have a row.
 type Tally {
@@ -24,9 +24,17 @@ fn Tally.of(rows: [Change]) -> Tally {
 
 fn mistake(row: Change, message: Str) -> Mistake { Mistake { line: row.line, message } }
 
-// Whether `row` is listed, or only says that a district which takes part in one lives on.
-pub spec fn follows_from(row: Change, listed: [Change]) -> Bool {
+// Whether a merger into the row's new district is listed on its date.
+spec fn has_merger_into(row: Change, listed: [Change]) -> Bool {
   any other in listed {
+    other.kind is :merger and other.date == row.date and is_same(other.to, row.to)
+  }
+}
+
+// Whether `row` is listed, or only says that a district which takes part in one lives on. Either
+// way, it makes up no merger.
+pub spec fn follows_from(row: Change, listed: [Change]) -> Bool {
+  (row.kind is not :merger or has_merger_into(row, listed)) and any other in listed {
     row == other
       or (row.date == other.date
         and row.from == row.to
@@ -38,7 +46,7 @@ pub spec fn follows_from(row: Change, listed: [Change]) -> Bool {
 // old district in the result ends, and every new one begins. `exists` says whether a district is
 // known to be there just before the reform.
 pub fn complete(rows: [Change], exists: fn(LabelKey) -> Bool) -> List<Change> {
-  // No row is lost, and none is added that would tie two districts together.
+  // No row is lost, and none is added that would tie two districts together or make up a merger.
   claim if succeeds {
     every row in rows { result.has(row) }
   }

@@ -19,6 +19,7 @@
 13. With `--map`, each district that's taken to be there in the map's year has exactly one row, and no other district has any.
 14. The numbers on such a row are those of its area in the comparison.
 15. A comparison is printed with the warning about late splits exactly when it has any.
+16. A family tree says "merged" only where the list has a merger into that district on that date.
 
 ## Other rules
 - A district is its code and name together, ignoring case and accents, until a change ends it. So Tân Phú and Tân Phù under one code are one district, and a renaming that the list leaves out shows as two that can't be compared.

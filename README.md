@@ -90,7 +90,7 @@ Every row that has a bad cell is reported in one run, with its file and line, th
 - A year's changes come before its figures. If one came after the count, date it in the next year.
 - A `split` row is **late** if it's dated after 1 January in the earlier of the two compared years. It's still taken to come before that year's count, and if it really came after, the numbers are false. So when the areas or a map are printed, the last line on standard error counts the late rows and gives the first one's line. From 80 by 24 up, the screen counts them too.
 - A district is known by its code and its name together. Newhaven has Ashby's old code, and nothing else to do with it.
-- A district that takes in ground keeps its own, as Dunmere does. One that loses a single part keeps the rest, as Hartwell does. So a border that moved is one `split` row, from the loser to the gainer.
+- A district that takes in ground keeps its own, as Dunmere does. One that loses a single part keeps the rest, as Hartwell does. So a border that moved is one `split` row, from the loser to the gainer. A family tree links the gainer to its next self by "gained ground", or by "merged" if a merger into it is listed on that date too.
 - A district that loses several parts on one date and lives on needs a row to itself as well.
 - A district that's founded and then loses a part needs two dates, such as 2015-01-01 and 2015-07-01. With one, it's taken to have been there before, so its area has no figure for the earlier year.
 

@@ -3,10 +3,13 @@
 import time { Date }
 import ./sheet { Label, Row, Year }
 
+// No file has a `gain`. It leads from a district to its next self, when a split gives it ground and
+// no merger does.
 pub table Kind | verb: Str {
   merger       | "merged"
   split        | "split"
   rename       | "renamed"
+  gain         | "gained ground"
 }
 
 // Only the year of `date` is compared with the figures. The rest puts one year's changes in order.

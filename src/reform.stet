@@ -1,6 +1,6 @@
 // A reform is all the changes of one date, which take effect together. This module checks that they
 // make sense as a whole, and adds the rows that lists usually leave unsaid.
-import ./changes { Change }
+import ./changes { Change, Kind }
 import ./sheet { LabelKey, Mistake, is_same }
 
 // How many rows lead out of and into each district, and which pairs of districts have a row.
@@ -69,12 +69,14 @@ pub fn complete(rows: [Change], exists: fn(LabelKey) -> Bool) -> List<Change> {
 
   // A district that takes in ground keeps its own. A merger that names only one old district is
   // into one that was there already.
+  merged_into = Set.of(rows.filter(row => row.kind is :merger).map(row => (row.date, row.to.key())))
   for row in rows {
     to = row.to.key()
     if row.kind is :rename or listed.outgoing.has(to) { continue }
     was_there = exists(to) or (row.kind is :merger and listed.incoming[to] == 1)
     if was_there and continued.add(to) {
-      completed.push(Change { ..row, kind: :merger, from: row.to })
+      kind: Kind = if merged_into.has((row.date, to)) { :merger } else { :gain }
+      completed.push(Change { ..row, kind, from: row.to })
     }
   }
 

@@ -31,7 +31,13 @@ test "a district keeps its own ground when it takes in more" {
   expect outcome(["merger B A", "merger C A"], "ABC") == "merger A A"
   expect outcome(["merger B A"]) == "merger A A"
   expect outcome(["merger B A", "merger B C"]) == "merger A A, merger C C"
-  expect outcome(["split A B"], "AB") == "split A A, merger B B"
+  expect outcome(["split A B"], "AB") == "split A A, gain B B"
+}
+
+test "that's a merger just if one into it is listed, before or after the split" {
+  expect outcome(["split A B", "merger C B"], "ABC") == "split A A, merger B B"
+  expect outcome(["merger C B", "split A B"], "ABC") == "split A A, merger B B"
+  expect outcome(["split A B", "merger C D"], "ABCD") == "split A A, gain B B, merger D D"
 }
 
 test "rows that contradict each other are refused" {

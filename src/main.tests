@@ -507,3 +507,42 @@ test "a comparison is printed with the warning exactly when it has late rows" (
     expect warning.contains(" line {late_lines[0]} ") and warning.ends_with(" {earlier + 1}.")
   }
 }
+
+const newtowns = "2010,1,Newtown,10\n2010,2,Newtown,20\n2020,1,Newtown,12\n2020,2,Newtown,22"
+const newtown_rows = "Newtown,1,1,10,12,2,20.0,\nNewtown,2,2,20,22,2,10.0,\n"
+
+test "namesakes can swap codes in or before the first year of figures" {
+  run_as_written()
+  date = each("2005-04-01", "2010")
+  write_files(
+    [newtowns],
+    ["{date},rename,1,Newtown,2,Newtown", "{date},rename,2,Newtown,1,Newtown"],
+  )
+  add_arguments("--from 2010 --to 2020")
+  expect main() == 0 and printed_rows() == newtown_rows and Log.lines.is_empty()
+}
+
+test "so can three" {
+  run_as_written()
+  write_files(
+    [newtowns, "2010,3,Newtown,30", "2020,3,Newtown,33"],
+    [
+      "2005-04-01,rename,1,Newtown,2,Newtown",
+      "2005-04-01,rename,2,Newtown,3,Newtown",
+      "2005-04-01,rename,3,Newtown,1,Newtown",
+    ],
+  )
+  add_arguments("--from 2010 --to 2020")
+  expect main() == 0 and Log.lines.is_empty()
+  expect printed_rows() == "{newtown_rows}Newtown,3,3,30,33,3,10.0,\n"
+}
+
+test "two renamings in a row still need full dates" {
+  run_as_written()
+  write_files(
+    ["2010,1,Ash,100", "2020,3,Cedar,150"],
+    ["2015,rename,1,Ash,2,Birch", "2015,rename,2,Birch,3,Cedar"],
+  )
+  add_arguments("--from 2010 --to 2020")
+  expect main() == 1 and Log.lines[0].contains("give the changes full dates")
+}

@@ -60,6 +60,51 @@ test "namesakes can swap codes too" {
   expect outline(built) == ["A (1) ..2015 > 2", "A (2) ..2015 > 3", "A (2) 2015..", "A (1) 2015.."]
 }
 
+test "a namesake that took a code before the first count has the other as its one predecessor" {
+  built = history_of(["2010,1,A,5", "2010,2,A,6"], ["2005,rename,1,A,2,A", "2005,rename,2,A,1,A"])
+  expect outline(built) == ["A (1) ..2005 > 2", "A (2) ..2005 > 3", "A (2) 2005..", "A (1) 2005.."]
+}
+
+// Five namesakes pass their codes among themselves in each year. Some keep theirs, and the others
+// swap in one ring or several.
+test "namesakes can swap codes in any way and any year, and each keeps its own past" (
+  swaps: List<(u8, u8, u8)>,
+) {
+  var rows = "", first_codes = List.filled_by(5, code => code)
+  for year in 2007..=2012 {
+    var givers = List.filled_by(5, code => code)
+    for (when, one, other) in swaps {
+      if 2007 + Int(when % 6) == year { givers.swap(one % 5, other % 5) }
+    }
+
+    for code, giver in givers {
+      if giver != code { rows.add("{year},rename,{giver},Ash,{code},ÄSH\n") }
+    }
+
+    first_codes = givers.map(giver => first_codes[giver])
+  }
+
+  built = history_of([List.filled_by(5, code => "2010,{code},Ash,5").join("\n")], [rows])
+  latest = built.districts.filter(district => district.ended is none)
+  expect latest.size == 5
+  for district in latest {
+    var first = copy district
+    while first.origins is [link] { first = built.districts[link.from] }
+    expect first.origins.is_empty()
+    expect first.label.code == "{first_codes[district.label.code.to_int() else panic("a number")]}"
+  }
+}
+
+test "what may be two changes in a row, and no swap of namesakes, is refused" {
+  rows = each(
+    "2005,rename,1,A,2,A\n2005,rename,2,A,3,A",
+    "2005,rename,1,A,2,B\n2005,rename,2,B,1,A",
+    "2005,rename,5,A,6,A\n2005,rename,6,A,7,A\n2005,rename,1,A,2,A\n2005,rename,2,A,1,A",
+    "2015,rename,1,A,2,A\n2015,rename,2,A,1,A",
+  )
+  expect refusal(["2010,1,A,5"], [rows]).contains("both gains ground and ends on this date")
+}
+
 test "rows that could be two changes in a row to one district are refused" {
   (rows, first_change) =
     each(("2010,1,A,5", "2015,rename,1,A,2,A"), ("2010,1,A,5\n2010,2,A,6", "2015,merger,1,A,2,A"))

@@ -62,7 +62,14 @@ test "namesakes can swap codes too" {
 
 test "a namesake that took a code before the first count has the other as its one predecessor" {
   built = history_of(["2010,1,A,5", "2010,2,A,6"], ["2005,rename,1,A,2,A", "2005,rename,2,A,1,A"])
-  expect outline(built) == ["A (1) ..2005 > 2", "A (2) ..2005 > 3", "A (2) 2005..", "A (1) 2005.."]
+  expect outline(built) == ["A (2) ..2005 > 2", "A (1) ..2005 > 3", "A (1) 2005..", "A (2) 2005.."]
+}
+
+// The order of their areas in the CSV depends on this.
+test "namesakes that were named before their swap begin in the order of its rows" {
+  named = ["2000,rename,1,X,1,A", "2000,rename,2,Y,2,A"]
+  built = history_of(["2010,1,A,5"], named + ["2005,rename,1,A,2,A", "2005,rename,2,A,1,A"])
+  expect outline(built).last_items(2) == ["A (2) 2005..", "A (1) 2005.."]
 }
 
 // Five namesakes pass their codes among themselves in each year. Some keep theirs, and the others

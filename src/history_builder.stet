@@ -8,6 +8,7 @@ type Builder {
   links: List<Link> = [],
   by_label: Map<LabelKey, Id> = Map(),
   by_code: Map<Text, Id> = Map(),
+  has_figures: Bool = false,
   figures: ProofOnly<List<Figure>> = proof_only([]),
   changes: ProofOnly<List<Change>> = proof_only([]),
 }
@@ -119,6 +120,8 @@ fn Builder.add_figures(edit self, rows: [Figure], year: Year) {
 
     @add_figure(row)
   }
+
+  @has_figures = true
 }
 
 fn Builder.add_figure(edit self, figure: Figure) {
@@ -162,7 +165,7 @@ fn Builder.apply_reform(edit self, listed: [Change], year: Year) {
   claim if succeeds { @is_sound() and @has_reached(year, year - 1) }
   claim if succeeds { @adds_changes(old self, listed) }
 
-  rows = reform.complete(listed, key => @living(@by_label.get(key)) is not none)
+  rows = reform.complete(listed, key => @living(@by_label.get(key)) is not none, @has_figures)
   sources = @end_sources(rows, year)
   var begun = Map<LabelKey, Id>()
   spec first_heir = @districts.size

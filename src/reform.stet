@@ -44,8 +44,8 @@ pub spec fn follows_from(row: Change, listed: [Change]) -> Bool {
 
 // Returns the rows, and a row to itself for each district that takes part and lives on. So every
 // old district in the result ends, and every new one begins. `exists` says whether a district is
-// known to be there just before the reform.
-pub fn complete(rows: [Change], exists: fn(LabelKey) -> Bool) -> List<Change> {
+// known to be there just before the reform, and `follows_count` whether any figures come before it.
+pub fn complete(rows: [Change], exists: fn(LabelKey) -> Bool, follows_count: Bool) -> List<Change> {
   // No row is lost, and none is added that would tie two districts together or make up a merger.
   claim if succeeds {
     every row in rows { result.has(row) }
@@ -80,9 +80,36 @@ pub fn complete(rows: [Change], exists: fn(LabelKey) -> Bool) -> List<Change> {
     }
   }
 
+  // Until a count has named the districts, a swap of codes is itself the sign that they're there.
+  swapping = if follows_count { Set<LabelKey>() } else { swapping_namesakes(rows) }
   tally = Tally.of(completed)
-  for row in completed { check(row, tally, exists) }
+  for row in completed { check(row, tally, key => exists(key) or swapping.has(key)) }
+
+  // Areas with one name are listed as their districts began. Those that a swap brings in go by
+  // code.
+  if swapping.any(key => not exists(key)) {
+    completed.sort_by(row => if swapping.has(row.to.key()) { row.to.code[..] } else { "" })
+  }
+
   completed
+}
+
+// Returns the districts that the rows rename in a ring, so that each takes a namesake's code.
+fn swapping_namesakes(rows: [Change]) -> Set<LabelKey> {
+  var next = Map<LabelKey, LabelKey>()
+  for row in rows {
+    (from, to) = (row.from.key(), row.to.key())
+    if row.kind is :rename and from.folded_name == to.folded_name and from != to { next[from] = to }
+  }
+
+  // Once each chain has been removed from its start, only the rings are left.
+  taken = Set.of(next.values())
+  for start in next.keys().filter(key => not taken.has(key)) {
+    var key = start
+    while next.swap_remove(key) is some(to) { key = to }
+  }
+
+  Set.of(next.keys())
 }
 
 fn check(row: Change, tally: Tally, exists: fn(LabelKey) -> Bool) {

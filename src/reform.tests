@@ -7,7 +7,7 @@ fn outcome(rows: [Str], existing: Str = "") -> Text {
   }
 
   listed = changes.parse(text)
-  completed = complete(listed, key => existing.contains(key.code)) catch e {
+  completed = complete(listed, key => existing.contains(key.code), follows_count: true) catch e {
     return "{e.line}: {e.message}"
   }
 

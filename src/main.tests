@@ -115,6 +115,29 @@ test "--column chooses the figures that are compared" {
   expect main() == 0 and Stdout.out == printed
 }
 
+test "--column takes a heading as the file has it, and the printed headings are tidy" {
+  run_as_written()
+  total = each("Total  population", "Total\u{a0}population")
+  (given, measure, numbers) = each(
+    ("İl nüfusu", "i\u{307}l nüfusu", "10,12,2,20.0"),
+    (total, "total population", "40,50,10,25.0"),
+    ("total Population", "total population", "40,50,10,25.0"),
+  )
+  write_files([], [])
+  Fs.files["figures.csv"] =
+    "year,code,name,İl nüfusu,{total}\n2010,1,Ash,10,40\n2020,1,Ash,12,50".into_bytes()
+  add_arguments("--from 2010 --to 2020 --column")
+  Env.arguments.push(given)
+  expect main() == 0
+  expect Stdout.out.lines() == [
+    "area,codes_2010,codes_2020,{measure}_2010,{measure}_2020,change,percent,suspect",
+    "Ash,1,1,{numbers},",
+  ]
+
+  Env.arguments[Env.arguments.size - 1] = "Total"
+  expect main() == 1
+}
+
 test "a printout that lacks a figure comes with a warning" {
   run_as_written()
   Fs.files["figures.csv"].extend("2020,2,Brook,7\n")

@@ -1,3 +1,4 @@
+import unicode
 import ./samples
 
 const headings = "year,code,name,population\n"
@@ -27,6 +28,35 @@ test "one of several columns of figures has to be chosen" {
   expect parse(text, "Homes").rows[0].count == 2
   expect refusal(text) == "1: choose the column of figures with --column, from: people, homes"
   expect refusal(text, "year") == refusal(text)
+}
+
+// Tidying or lowering a heading changes many of these, and some differ only in case.
+const pieces: [Str; 12] = ["İ", "i", "I", "ı", "Σ", "σ", "ς", "ẞ", " ", "\u{a0}", "\n", "\t"]
+
+test "any heading that's given as the file has it chooses its own column, unless it's repeated" (
+  drawn: [List<u8>; 3],
+) {
+  given = drawn.map(choices => "x{choices.first_items(3).map(at => pieces[at % 12]).join("")}")
+  text = "year,code,name,\"{given.join("\",\"")}\"\n2010,1,Ashby,0,1,2"
+  printed = given.map(heading => unicode.lower(unicode.words(heading).join(" ")))
+  for at, heading in given {
+    if Set.of(printed).size < 3 {
+      expect refusal(text, heading).starts_with("1: ")
+    } else {
+      chosen = parse(text, heading)
+      expect chosen.rows[0].count == at and chosen.measure == printed[at]
+    }
+  }
+}
+
+test "a heading isn't taken for another that differs only in case" {
+  text = "year,code,name,il,İl,ας,ασ\n2010,1,Ashby,0,1,2,3"
+  for at, heading in ["il", "İl", "ας", "ασ"] { expect parse(text, heading).rows[0].count == at }
+}
+
+test "a heading can be given in a case that doesn't lower to its own" {
+  text = "year,code,name,il,ασ\n2010,1,Ashby,0,1"
+  for at, heading in ["İL", "ΑΣ"] { expect parse(text, heading).rows[0].count == at }
 }
 
 test "only digits make a count" {

@@ -73,7 +73,7 @@ Both are CSV in UTF-8, with a heading row. Columns and rows can be in any order.
 
 Every row that has a bad cell is reported in one run, with its file and line, the figures first. After 50 messages, the rest are only counted. A mistake that stops a file being read, such as a missing column or broken CSV, is that file's only message. Once neither file has any of those, clashes between rows are reported one at a time, such as a code with two rows in a year. The exit code is 1 for all of them.
 
-**Figures** have a row for each district in each year. The column of counts can have any heading, and if there are several, `--column HEADING` chooses one. A count is digits alone, or blank if it's unknown.
+**Figures** have a row for each district in each year. The column of counts can have any heading, and if there are several, `--column HEADING` chooses one. Give the heading as the file has it, though case and extra spaces don't matter. A count is digits alone, or blank if it's unknown.
 
     year,code,name,population
     2000,101,Ashby,8200

@@ -49,6 +49,12 @@ pub fn Unchecked.check(take self) -> Figures {
 
 fn find_count_column(source: Sheet, heading: Str?) -> Size {
   others = source.headings.filter(each => not each.is_empty() and not label_headings.has(each))
+
+  // The heading itself comes before any that only match it without regard to case.
+  if heading is some(given) and others.has(sheet.tidy_heading(given)) {
+    return source.column(sheet.tidy_heading(given))
+  }
+
   candidates = others.filter(each => text_search.equals_no_case(each, heading else each))
   if candidates is [only] { return source.column(only) }
   message = if others.is_empty() {

@@ -54,7 +54,7 @@ pub fn parse(text: Str) -> Sheet {
 
 fn read_rows(text: Str) -> Sheet {
   var reader = csv.named_reader(text, csv.guess_separator(text)), rows = List<Row>()
-  reader.rename_columns(heading => unicode.lower(tidy(heading)))
+  reader.rename_columns(tidy_heading)
   while reader.next() {
     cells = reader.row.map(cell => tidy(cell))
 
@@ -67,6 +67,9 @@ fn read_rows(text: Str) -> Sheet {
 
 // Trims the text, and turns each run of spaces or line breaks in it into one space.
 pub fn tidy(text: Str) -> Text { unicode.words(text).join(" ") }
+
+// A heading as a Sheet has it. No two are the same, unless they're blank.
+pub fn tidy_heading(heading: Str) -> Text { unicode.lower(tidy(heading)) }
 
 // Such text isn't safe to print on a terminal.
 pub fn has_control_char(text: Str) -> Bool {

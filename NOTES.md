@@ -1,7 +1,7 @@
 # Notes
 
 ## Open questions about the spec
-- Should `--map` print a code that districts in different areas share? Its ticket gives every district its own code, but if a change isn't listed, two can seem to have one code in a year, and a map would join that shape to both areas. Rule 5 forbids that, so each keeps its row, and the code is blank in all but one area at most.
+- Should namesakes be able to swap codes after the first year of figures, if no earlier row names one of them? The ticket covers only swaps in or before that year, so it's refused, since it could be one district's two changes in a row. A blank row of figures for an earlier year gets it accepted.
 
 ## Rules that must always hold
 1. Every district in either year is in exactly one comparison area.
@@ -35,11 +35,11 @@
 - Within an area, the map's rows go by the exact text of the code as it's printed, and then of the name. So a blank code is first.
 - A merger that names one old district is into one that was already there.
 - Changes with the same date happen together, so districts can swap codes, even if they have the same name. A year by itself means 1 January. Two changes in a row to one district need different dates. So does giving a district's code and name to one that a merger or a split makes, which would read the same. With one date they're read together or else refused.
-- Namesakes can swap codes among themselves in or before the first year of figures. After it, an earlier row of either file has to name each of them, or else the swap could be one district's two changes in a row, and is refused.
+- Namesakes can swap codes among themselves in or before the first year of figures, even if no earlier row names them. Later, one has to.
 - The files are refused if a code has two rows in one year, a change is repeated, a district has a figure or a change after it ended, or a new district takes a code that's still in use.
 - A district that keeps its name through a change is listed twice, once before and once after. The search puts the newer one first.
 - An area is named after its districts in the later year.
-- Areas with the same name are in the order that their districts were first named or made, which on one date is the order of the rows. But namesakes that swap codes before the files have named them all go by their new codes, as text.
+- Namesakes that swap codes before the files have named them all are listed by their new codes, as text. After any other swap, their areas' order doesn't go by code.
 - A percentage has one decimal place, with halves rounded away from zero. There's none for growth from zero, and a change that rounds to nothing keeps its sign, as in -0.0.
 - A family tree shows eight generations each way, and each branch once, where it's nearest. "…" marks one that goes on, and stepping to it shows the rest.
 - A district's details show all of its years if they fit, in six lines at most. Otherwise they start with the latest that fit, oldest first, as they do whenever another district is selected or stepped to. "…" marks each end where there are more, and the details' title names `<` and `>`, which do nothing at their ends.

@@ -41,11 +41,11 @@ A mapping program joins a table to its shapes by one code a row. For that, add `
     104,Dunmere,2,13900,12650,-1250,-9.0,
     …
 
-`area` is the area's place, counting from 1, in the CSV without `--map`. It's the same on both years' maps, so merge an area's shapes by it. Rows are in order of area, and then of code as text.
+`area` is the area's place, counting from 1, in the CSV without `--map`. It's the same on both years' maps, so merge an area's shapes by it. It can differ from one `--column` to another, since an area that lacks a figure goes last. Rows are in order of area, and then of code as text.
 
 **The last five cells are the area's, and not the district's.** An area's totals and change repeat on each of its rows, so those columns mustn't be added up.
 
-If a change isn't listed, districts in different areas can seem to have one code in a year. Each still has its row, but so that no shape is joined to two areas, the code is blank outside the area that has the year's row of figures for it. If none has, it's blank in them all. `--doubts` lists every district whose code is blank.
+If a change isn't listed, districts in different areas can seem to have one code in a year. Each still has its row, but so that no shape is joined to two areas, the code is blank outside the area that has the year's row of figures for it. If none has, it's blank in them all. Districts that share it within the one area all keep it. `--doubts` lists every district whose code is blank.
 
 ## Where the files disagree
 Say that the figures have Ash (01) and Birch (02), but a spreadsheet has dropped the zeros from their merger: `2015,merger,1,Ash,2,Birch`. The merger is then about two other districts, and Birch (02) seems to have grown by all of Ash. The program shows what to mend, and which numbers not to publish meanwhile.
@@ -96,6 +96,12 @@ Every row that has a bad cell is reported in one run, with its file and line, th
 
 The areas are only as good as the list of changes. One that's left out often shows as an area with "no figure", but a border that moved between two districts that both kept their names leaves no sign. Nor does a district that gains ground before the files first name it, since it looks new. So give every district a row in the first year that it was there, even a blank one.
 
+## Limits
+- A wrong four-digit year, such as 2105 for 2015, isn't noticed. Nor is a file that's cut off inside its last count.
+- A row of totals counts as a district, so remove it. Rates, averages and medians are added up like counts, so don't load them.
+- Area numbers can differ from one `--column` to another, so don't join one column's map to another's by them.
+- A name may be spelled as the changes have it, such as MUNCHEN where the figures say München. A district that a change makes, or that lives on through one, is spelled from then on as the `new_name` of that date's first row into it. If no row leads into it, it has the `old_name` of the split that took a part of it. Any other district is spelled as in its earliest year of figures, or if it has none, as in the first change that names it. An area takes its name from its districts in the later year.
+
 ## What's proved, and what's tested
 The proofs begin once the files have been read into rows, and end at what's handed to the screens and the CSV. They take the files as true, so they can't catch a change that isn't listed. Names count as the same if they differ only in case or accents, and that matching is only tested.
 
@@ -103,6 +109,7 @@ The proofs begin once the files have been read into rows, and end at what's hand
 - Each row of figures lands in exactly one district that's there in its year. That district has the row's code and name, and the row's count, or none if it's blank. No district has any other figure.
 - Each listed change links its old district to its new one. The old one ends in the change's year, and the new one begins then.
 - Any other link joins a district to its next self, with the same code and name, in the year of a listed change that names it. So reusing a code under another name ties nothing together.
+- A link is a merger only if a merger into its new district's code and name is listed in that year. That it's on the same date, which of the other links say "gained ground", and the words in the tree are only tested.
 - A district that ended has a successor, and one that began has a predecessor.
 
 The areas depend on three things that are only tested: the order of the changes within one year, which districts live on through a change, and whether a district that gains ground is new or was already there.
@@ -134,6 +141,6 @@ Which area keeps a shared code, the order of the rows, and printing each with it
 - A family tree has a district's predecessors, their predecessors and so on, except beyond a "…". The same goes for its successors, and it has no other district. Drawing each on the right branch, and going a full eight generations, are only tested.
 - Dividing a district's list of figures into pages skips and repeats none. Making that list, fitting each page on the screen, and turning the pages are only tested.
 
-**Also only tested:** reading the CSV files, which files are accepted and which refused, the messages about them, that no district is made up, that the CSV of areas has each code in just its own area, the order of the areas, the note about a reused code, the keys, what stays in view in a small terminal, and how the screens and the CSV show all of the above. A year whose total is too large to count is refused, and each sum is checked for overflow at run time as well.
+**Also only tested:** reading the CSV files, which files are accepted and which refused, the messages about them, choosing a column, which splits are late and the warnings about them, how a name is spelled, that no district is made up, that the CSV of areas has each code in just its own area, the order of the areas, the note about a reused code, the keys, what stays in view in a small terminal, and how the screens and the CSV show all of the above. A year whose total is too large to count is refused, and each sum is checked for overflow at run time as well.
 
-The main tests make random changes to a country of known plots. They reuse codes and names, pass codes between namesakes, put many changes on one date, and leave figures out. Then they check the areas, the printed CSV, both years' maps and the family trees against the plots. Others read back every figure and tour every list, at random sizes from 40 by 12 up, with long names and huge counts. The printed doubts, suspect areas and maps are checked against a slow search of every row, on random files full of namesakes and leading zeros. test/large.py loads, compares and maps 100,000 districts, and test/large_doubts.py lists 100,000 doubts among namesakes. Each run takes about a second.
+The main tests make random changes to a country of known plots. They reuse codes and names, pass codes between namesakes, put many changes on one date, and leave figures out. Then they check the areas, the printed CSV, both years' maps and the family trees against the plots. Others read back every figure and tour every list, at random sizes from 40 by 12 up, with long names and huge counts. The printed doubts, suspect areas and maps are checked against a slow search of every row, on random files full of namesakes and leading zeros. test/large.py loads, compares and maps 100,000 districts, test/large_doubts.py lists 100,000 doubts among namesakes, and test/large_swaps.py has 100,000 namesakes swap codes. Each run takes a second or two.

@@ -25,6 +25,18 @@ test "a district keeps its figures through the years, however its name is capita
   expect built.districts[0].counts == Map.of_pairs([(Year(2010), Count(5)), (2020, 7)])
 }
 
+test "a district that a change begins is spelled as the changes have it, even if it lived on" {
+  built = history_of(
+    [
+      "2010,1,München,5", "2010,2,Aubing,6", "2010,3,Pasing,7", "2020,1,München,9",
+      "2020,2,Aubing,4",
+    ],
+    ["2015,split,2,AUBING,1,MUNCHEN", "2015,merger,3,PASING,1,Munchen"],
+  )
+  expect built.districts.map(district => copy district.label.name)
+    == ["München", "Aubing", "Pasing", "MUNCHEN", "AUBING"]
+}
+
 test "a change ends its old districts and begins its new ones, before that year's figures" {
   built = history_of(["2010,1,A,5", "2010,2,B,6", "2015,1,A,12"], ["2015-12-31,merger,2,B,1,A"])
   expect outline(built) == ["A (1) ..2015 > 2", "B (2) ..2015 > 2", "A (1) 2015.."]

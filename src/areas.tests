@@ -1,9 +1,8 @@
-import ./samples { history_of }
+import ./samples { decade, history_of }
 
 // Describes each area by its members' names.
-fn names(past: History, earlier: Year = 2010, later: Year = 2020) -> List<Text> {
-  group(past, Period { earlier, later })
-    .map(area => area.map(id => copy past.districts[id].label.name).join(" "))
+fn names(past: History, period: Period = decade) -> List<Text> {
+  group(past, period).map(area => area.map(id => copy past.districts[id].label.name).join(" "))
 }
 
 const counted = ["2010,1,A,", "2010,2,B,", "2010,3,C,"]
@@ -30,9 +29,9 @@ test "a split doesn't undo a merger" {
 
 test "only the changes after the earlier year and up to the later one count" {
   past = history_of(counted, ["2015,merger,1,A,4,M", "2015,merger,2,B,4,M"])
-  expect names(past, 2010, 2014) == ["A", "B", "C"]
-  expect names(past, 2014, 2015) == ["A B M", "C"]
-  expect names(past, 2015, 2016) == ["C", "M"]
+  expect names(past, Period { earlier: 2010, later: 2014 }) == ["A", "B", "C"]
+  expect names(past, Period { earlier: 2014, later: 2015 }) == ["A B M", "C"]
+  expect names(past, Period { earlier: 2015, later: 2016 }) == ["C", "M"]
 }
 
 test "a reused code ties nothing together" {

@@ -1,6 +1,6 @@
 import ./samples
 
-const headings = "date,change,old_code,old_name,new_code,new_name\n"
+const headings = samples.changes_file([])
 
 fn refusal(text: Str) -> Text {
   samples.refusal_of(() => { _ = parse(text) })

@@ -1,7 +1,5 @@
 import ./changes
-import ./samples { history_of }
-
-const decade = Period { earlier: 2010, later: 2020 }
+import ./samples { decade, history_of }
 
 fn summary(compared: [Area]) -> List<(Text, Count?, Count?)> {
   compared.map(area => (area.name, area.before.total, area.after.total))

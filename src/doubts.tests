@@ -1,18 +1,16 @@
 import ./muddle { Muddle }
 import ./printout
 import ./report { Order, Report }
-import ./samples { example, example_with, history_of, zeros }
-
-const period = Period { earlier: 2010, later: 2020 }
+import ./samples { decade, example, example_with, history_of, zeros }
 
 // The rows that --doubts prints.
 fn listed(past: History) -> List<Text> {
-  printout.doubts_to_csv(past, find(past, period)).lines()[1..].map(line => copy line)
+  printout.doubts_to_csv(past, find(past, decade)).lines()[1..].map(line => copy line)
 }
 
 // The rows that the printed comparison marks.
 fn suspects(past: History) -> List<Text> {
-  text = printout.to_csv(past, Report.of(past, period))
+  text = printout.to_csv(past, Report.of(past, decade))
   text.lines().filter_map(line => line.strip_suffix(",yes").map(rest => copy rest))
 }
 
@@ -42,7 +40,7 @@ test "a merger that isn't listed is a doubt with no lookalike" {
 
   // So an area can be wrong without being suspect.
   expect suspects(past).is_empty()
-  expect printout.to_csv(past, Report.of(past, period)).contains("\nDunmere,104,104,11800,12650,")
+  expect printout.to_csv(past, Report.of(past, decade)).contains("\nDunmere,104,104,11800,12650,")
 }
 
 const namesakes = "2010,1,Ash,10\n2010,2,Ash,20\n2010,3,Ash,30\n2020,3,Ash,35\n2020,2,Ash,31"
@@ -79,7 +77,7 @@ fn same_label(one: Label, other: Label) -> Bool { one.code == other.code and sam
 fn model_doubts(past: History) -> List<(Label, Year)> {
   var found = List<(Label, Year)>()
   for district in past.districts.sorted_by(each => text_search.fold(each.label.name)) {
-    for year in [period.earlier, period.later] {
+    for year in [decade.earlier, decade.later] {
       has_row =
         past.figures.any(row => row.year == year and same_label(row.district, district.label))
       if district.exists_in(year) and not has_row { found.push((district.label, year)) }
@@ -118,11 +116,11 @@ test "in any order, just the compared areas that add up a lookalike are marked" 
 ) {
   past = files.history()
   lookalikes = model_doubts(past).flat_map(((label, year)) => model_lookalikes(past, label, year))
-  shown = Report.of(past, period, order)
+  shown = Report.of(past, decade, order)
   text = printout.to_csv(past, shown)
   expected = shown.areas.map(area => {
     area.before.total is not none and area.after.total is not none and lookalikes.any(row => {
-      side = if row.year == period.earlier { area.before } else { area.after }
+      side = if row.year == decade.earlier { area.before } else { area.after }
       side.districts.any(id => same_label(past.districts[id].label, row.district))
     })
   })

@@ -1,7 +1,7 @@
 import unicode
 import ./samples
 
-const headings = "year,code,name,population\n"
+const headings = samples.figures_file([], "population")
 
 fn refusal(text: Str, heading: Str? = none) -> Text {
   samples.refusal_of(() => { _ = parse(text, heading).check() })

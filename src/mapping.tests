@@ -1,14 +1,11 @@
 import csv
-import ./areas { Period }
 import ./muddle { Muddle }
 import ./printout
-import ./samples { example, history_of }
-
-const period = Period { earlier: 2010, later: 2020 }
+import ./samples { decade, example, history_of }
 
 // Each row's code, name and area.
 fn listed(past: History, year: Year) -> List<Text> {
-  rows(past, Report.of(past, period), year).map(row => {
+  rows(past, Report.of(past, decade), year).map(row => {
     "{row.code},{past.districts[row.district].label.name},{row.area}"
   })
 }
@@ -83,7 +80,7 @@ fn model_rows(past: History, shown: Report, year: Year) -> List<List<Text>> {
 
 test "the printed map is the slow model's" (files: Muddle) {
   (past, year) = (files.history(), each(2010, 2020))
-  shown = Report.of(past, period)
+  shown = Report.of(past, decade)
   printed = csv.rows(printout.map_to_csv(past, shown, year), ',')
   expect printed[1..] == model_rows(past, shown, year)
   expect printed.size - 1 == past.districts.count(district => district.exists_in(year))
@@ -93,7 +90,7 @@ test "a shape is joined to one area at most, and to the one that the comparison 
   files: Muddle,
 ) {
   (past, (year, column)) = (files.history(), each((2010, 1), (2020, 2)))
-  shown = Report.of(past, period)
+  shown = Report.of(past, decade)
   var joined = Map<Text, Text>()
   for row in csv.rows(printout.map_to_csv(past, shown, year), ',')[1..] {
     if not row[0].is_empty() { expect joined.get_or_insert(row[0], row[2]) == row[2] }

@@ -1,11 +1,8 @@
 import csv
-import ./areas { Period }
 import ./figures
-import ./samples { example, history_of }
+import ./samples { decade, example, history_of }
 
-fn printed(past: History) -> Text {
-  to_csv(past, Report.of(past, Period { earlier: 2010, later: 2020 }))
-}
+fn printed(past: History) -> Text { to_csv(past, Report.of(past, decade)) }
 
 test "each area has a row, with its codes and totals in both years" {
   expect printed(example()).lines() == [
@@ -71,7 +68,7 @@ test "a map of either year has each code in one area at most, and each row's cod
     return
   }
 
-  shown = Report.of(past, Period { earlier: 2010, later: 2020 })
+  shown = Report.of(past, decade)
   lines = csv.rows(to_csv(past, shown), ',')
   for column in [1, 2] {
     cells = lines[1..].map(line => line[column].split('|').filter(code => not code.is_empty()))

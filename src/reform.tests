@@ -1,6 +1,8 @@
+import ./samples { changes_file }
+
 // Each row is written as "merger A B", and a district's code is its name.
 fn outcome(rows: [Str], existing: Str = "") -> Text {
-  var text = "date,change,old_code,old_name,new_code,new_name\n"
+  var text = changes_file([])
   for row in rows {
     [kind, from, to] = row.words().list()[..] else panic("a row has three words")
     text.add("2015,{kind},{from},{from},{to},{to}\n")

@@ -1,4 +1,4 @@
-import ./samples { history_of }
+import ./samples { decade, history_of }
 
 test "areas are in the chosen order, with those that can't be compared last" {
   before = [
@@ -12,7 +12,7 @@ test "areas are in the chosen order, with those that can't be compared last" {
     (Order.percent, "Small Big Ätna Empty Absent"),
     (Order.change, "Big Small Empty Ätna Absent"),
   )
-  report = Report.of(history_of(before[..] + after), Period { earlier: 2010, later: 2020 }, order)
+  report = Report.of(history_of(before[..] + after), decade, order)
   expect report.areas.map(area => area.name[..]).join(" ") == expected
   expect report.overall == Totals { before: 1060, after: 1167 } and report.incomplete_count == 1
 }

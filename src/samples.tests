@@ -1,27 +1,36 @@
-// Histories for the tests, which are built from rows of the two files.
+// Files for the tests, and the histories that are built from them.
+import ./areas { Period }
 import ./changes
 import ./figures
 import ./history { History, Id }
 import ./sheet { BadRows, Mistake }
 
+// The two years that most tests compare.
+pub const decade = Period { earlier: 2010, later: 2020 }
+
+// `measure` is the heading of the counts, or several that are joined by commas.
+pub fn figures_file(rows: [Str], measure: Str = "people") -> Text {
+  "year,code,name,{measure}\n{rows.join("\n")}"
+}
+
+pub fn changes_file(rows: [Str]) -> Text {
+  "date,change,old_code,old_name,new_code,new_name\n{rows.join("\n")}"
+}
+
+fn history_in(figures_text: Str, changes_text: Str) -> History {
+  history.build(figures.parse(figures_text).check(), changes.parse(changes_text))
+}
+
 pub fn history_of(figure_rows: [Str], change_rows: [Str] = [], measure: Str = "people") -> History {
-  history.build(
-    figures.parse("year,code,name,{measure}\n{figure_rows.join("\n")}").check(),
-    changes.parse("date,change,old_code,old_name,new_code,new_name\n{change_rows.join("\n")}"),
-  )
+  history_in(figures_file(figure_rows, measure), changes_file(change_rows))
 }
 
 // The county that README.md shows.
-pub fn example() -> History {
-  history.build(figures.parse(example_figures).check(), changes.parse(example_changes))
-}
+pub fn example() -> History { history_in(example_figures, example_changes) }
 
 // The example, with some text in either file replaced.
 pub fn example_with(text: Str, replacement: Str) -> History {
-  history.build(
-    figures.parse(example_figures.replace(text, replacement)).check(),
-    changes.parse(example_changes.replace(text, replacement)),
-  )
+  history_in(example_figures.replace(text, replacement), example_changes.replace(text, replacement))
 }
 
 pub const example_figures: Str = embed "../example/figures.csv"
@@ -47,6 +56,8 @@ pub const border_figures = """
   2020,1,Ash,50
   2020,2,Birch,150
   """
+
+pub const moved_border = "2015,split,1,Ash,2,Birch"
 
 // The last two may have come after the count of 2010.
 pub const late_changes = """

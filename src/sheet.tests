@@ -1,13 +1,11 @@
 // What both files have to do alike.
 import ./changes
 import ./figures
-import ./samples { refusal_of }
+import ./samples { changes_file, figures_file, refusal_of }
 
-fn figures_of(cell: Str) -> Text { "year,code,name,people\n{cell},1,Ash,5" }
+fn figures_of(cell: Str) -> Text { figures_file(["{cell},1,Ash,5"]) }
 
-fn changes_of(cell: Str) -> Text {
-  "date,change,old_code,old_name,new_code,new_name\n{cell},split,1,Ash,2,Birch"
-}
+fn changes_of(cell: Str) -> Text { changes_file(["{cell},split,1,Ash,2,Birch"]) }
 
 test "every year from 1000 on is read as it's written, however many zeros lead it" {
   for year in 1000..=9999 {

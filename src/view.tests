@@ -1,6 +1,8 @@
 // A Session runs the view with no terminal.
 import ./figures { Count }
-import ./samples { border_figures, cedar_figures, example, history_of, late_changes, yearly, zeros }
+import ./samples {
+  border_figures, cedar_figures, example, history_of, late_changes, moved_border, yearly, zeros,
+}
 
 const up = "\x1b[A"
 const right = "\x1b[C"
@@ -775,8 +777,6 @@ fn birch_tree(take past: History, is_newer: Bool) -> List<Text> {
   expect panels(tester.press(["\r"]))[0].filter(line => not line.is_empty()) == preview
   preview.map(line => squeezed(line))
 }
-
-const moved_border = "2015,split,1,Ash,2,Birch"
 
 test "a district that a border moves toward has gained ground, and hasn't merged" {
   past = history_of([border_figures], [moved_border])

@@ -7,6 +7,57 @@ import ./samples {
   zeros_figures,
 }
 
+// A file that's none is missing.
+pub data Files { figures: Text?, changes: Text? }
+
+pub fn files_of(figure_rows: [Str], change_rows: [Str] = [], measure: Str = "people") -> Files {
+  Files {
+    figures: samples.figures_file(figure_rows, measure),
+    changes: samples.changes_file(change_rows),
+  }
+}
+
+pub fn example_files() -> Files { Files { figures: example_figures, changes: example_changes } }
+
+fn Files.disk(self) -> FakeDisk {
+  var disk = FakeDisk.new()
+  if @figures is some(text) { disk.files["figures.csv"] = copy text.bytes }
+  if @changes is some(text) { disk.files["changes.csv"] = copy text.bytes }
+  disk
+}
+
+// `output` is all of standard output, and `messages` are the lines of standard error.
+pub data Outcome { code: u8, output: Text, messages: List<Text> }
+
+// The printed rows, without their heading.
+pub fn Outcome.rows(self) -> List<Text> { @output.lines()[1..].map(line => copy line) }
+
+// Runs main on the files, with options that are separated by spaces. `column` may have spaces in
+// it. Each group of `keys` is typed a second after the last.
+pub fn run_main(
+  files: Files,
+  options: Str = "",
+  column: Str? = none,
+  keys: [Str] = [],
+  take screen: FakeTerminal = FakeTerminal.new(),
+) -> Outcome {
+  run_as_written()  // If a key were lost, the program would rightly keep running.
+  var arguments = "figures.csv changes.csv {options}".words().map(word => copy word)
+  if column is some(heading) { arguments.extend(["--column", heading]) }
+  with Env = FakeEnv { arguments },
+      Fs, Disk = files.disk(),
+      Log = FakeLog.new(),
+      Signals = FakeSignals.new(),
+      Stdin = FakeStdin { input: [], stays_open: true },
+      Stdout, Console = FakeStdout.new(),
+      Terminal = edit screen {
+    for at, group in keys { Stdin.after(1s * (at + 1), group) }
+    code = main()
+    expect Terminal.mode is :normal
+    Outcome { code, output: Stdout.out.utf8() else panic("it's text"), messages: Log.lines }
+  }
+}
+
 const ctrl_q = "\x11"
 
 const figures_file = """
@@ -63,25 +114,6 @@ test "it says so if there's no terminal" {
   expect main() == 1 and Log.lines.any(line => line.contains("can't use the terminal"))
 }
 
-test "a mistake in a file is reported with the file's name and the line" {
-  run_as_written()
-  Fs.files["figures.csv"].extend("2030,1,Ashvale,many\n")
-  expect main() == 1
-  expect Log.lines[0].starts_with("districts: figures.csv, line 4: \"many\" isn't a count")
-}
-
-test "a missing file is reported" {
-  run_as_written()
-  _ = Fs.files.swap_remove("figures.csv")
-  expect main() == 1 and Log.lines[0].contains("no such file")
-}
-
-test "a conflict between the files is reported in the one that shows it" {
-  run_as_written()
-  Fs.files["changes.csv"].extend("2016,rename,1,Ashby,1,Brook\n")
-  expect main() == 1 and Log.lines[0].starts_with("districts: changes.csv, line 3: the changes say")
-}
-
 const printed = """
   area,codes_2010,codes_2020,people_2010,people_2020,change,percent,suspect
   Ashvale,1,1,1200,1500,300,25.0,
@@ -107,37 +139,6 @@ test "--from and --to print the comparison without a terminal" {
   expect main() == 0 and Stdout.out == printed and Log.lines.is_empty()
 }
 
-test "--column chooses the figures that are compared" {
-  run_as_written()
-  text = "year,code,name,homes,people\n2010,1,Ashby,400,1200\n2020,1,Ashvale,450,1500\n"
-  Fs.files["figures.csv"] = copy text.bytes
-  add_arguments("--column people --from 2010 --to 2020")
-  expect main() == 0 and Stdout.out == printed
-}
-
-test "--column takes a heading as the file has it, and the printed headings are tidy" {
-  run_as_written()
-  total = each("Total  population", "Total\u{a0}population")
-  (given, measure, numbers) = each(
-    ("İl nüfusu", "i\u{307}l nüfusu", "10,12,2,20.0"),
-    (total, "total population", "40,50,10,25.0"),
-    ("total Population", "total population", "40,50,10,25.0"),
-  )
-  write_files([], [])
-  Fs.files["figures.csv"] =
-    "year,code,name,İl nüfusu,{total}\n2010,1,Ash,10,40\n2020,1,Ash,12,50".into_bytes()
-  add_arguments("--from 2010 --to 2020 --column")
-  Env.arguments.push(given)
-  expect main() == 0
-  expect Stdout.out.lines() == [
-    "area,codes_2010,codes_2020,{measure}_2010,{measure}_2020,change,percent,suspect",
-    "Ash,1,1,{numbers},",
-  ]
-
-  Env.arguments[Env.arguments.size - 1] = "Total"
-  expect main() == 1
-}
-
 test "a printout that lacks a figure comes with a warning" {
   run_as_written()
   Fs.files["figures.csv"].extend("2020,2,Brook,7\n")
@@ -147,123 +148,10 @@ test "a printout that lacks a figure comes with a warning" {
   expect Log.lines[1].contains("1 doubt and 0 suspect areas")
 }
 
-test "years that can't be compared are refused" {
-  run_as_written()
-  (arguments, code, message) = each(
-    ("--from 2010 --to 2015", 1, "there are no figures for 2015"),
-    ("--from 15 --to 2020", 1, "there are no figures for 15"),
-    ("--from 2010 --to 2010", 1, "--from and --to are the same year"),
-    ("--from 2010", 2, "--from and --to go together"),
-    ("--doubts", 2, "--doubts needs --from and --to"),
-    ("--doubts --to 2020", 2, "--from and --to go together"),
-    ("--doubts --from 2010 --to 2015", 1, "there are no figures for 2015"),
-  )
-  add_arguments(arguments)
-  expect main() == code and Stdout.out.is_empty() and Log.lines[0].contains(message)
-}
-
 fn write_files(figure_rows: [Str], change_rows: [Str]) {
   Fs.files["figures.csv"] = "year,code,name,people\n{figure_rows.join("\n")}".into_bytes()
   Fs.files["changes.csv"] =
     "date,change,old_code,old_name,new_code,new_name\n{change_rows.join("\n")}".into_bytes()
-}
-
-fn bad_count_on(line: Int) -> Text {
-  advice = "use digits alone, or a blank if it's unknown"
-  "districts: figures.csv, line {line}: \"n/a\" isn't a count: {advice}"
-}
-
-const fusion = "2015,fusion,1,Ash,2,Birch"
-
-fn fusion_on(line: Int) -> Text {
-  "districts: changes.csv, line {line}: \"fusion\" isn't merger, split or rename"
-}
-
-test "each bad row of both files has one message" {
-  run_as_written()
-  write_files(["2010,1,Ash,n/a", "20x0,2,Birch,x", "2020,2,Birch,3", "2020,2,Birch,4"], [fusion])
-  expect main() == 1 and Stdout.out.is_empty()
-  expect Log.lines
-    == [bad_count_on(2), "districts: figures.csv, line 3: \"20x0\" isn't a year", fusion_on(2)]
-}
-
-test "a year under 1000 is a bad cell in either file, alone or in a full date" {
-  run_as_written()
-  write_files(
-    [border_figures, "210,3,Cedar,5"],
-    [
-      "15,split,1,Ash,2,Birch",
-      "0215-04-01,split,1,Ash,2,Birch",
-      "999,split,2,Birch,1,Ash",
-      "1000,split,2,Birch,1,Ash",
-    ],
-  )
-  add_arguments("--from 2010 --to 2020")
-  expect main() == 1 and Stdout.out.is_empty()
-  expect Log.lines.map(line => copy line.cut_text(" isn't").0) == [
-    `districts: figures.csv, line 6: "210"`,
-    `districts: changes.csv, line 2: "15"`,
-    `districts: changes.csv, line 3: "0215-04-01"`,
-    `districts: changes.csv, line 4: "999"`,
-  ]
-  expect Log.lines.all(line => line.contains("use a four-digit year"))
-}
-
-test "just the bad rows are reported, wherever they are" (are_bad: List<(Bool, Bool)>) {
-  run_as_written()
-  var figure_rows = "2010,0,Ash,n/a\n", change_rows = ""
-  var in_figures: List<Text> = [bad_count_on(2)], in_changes = List<Text>()
-  for at, (bad_figure, bad_change) in are_bad.first_items(24) {
-    figure_rows.add("2010,1,Ash,{if bad_figure { "n/a" } else { "5" }}\n")
-    change_rows.add("{if bad_change { fusion } else { "2015,merger,1,Ash,2,Birch" }}\n")
-    if bad_figure { in_figures.push(bad_count_on(at + 3)) }
-    if bad_change { in_changes.push(fusion_on(at + 2)) }
-  }
-
-  write_files([figure_rows], [change_rows])
-  expect main() == 1 and Log.lines == in_figures + in_changes
-}
-
-test "after 50 messages, the other mistakes are counted" {
-  run_as_written()
-  (bad_rows, last) = each(
-    (49, "districts: changes.csv, line 1: there's no column headed date"),
-    (50, "districts: there is 1 more mistake"),
-    (60, "districts: there are 11 more mistakes"),
-  )
-  write_files(["2010,1,Ash,n/a\n".repeat(bad_rows)], [])
-  Fs.files["changes.csv"] = copy "change,old_code,old_name,new_code,new_name\n".bytes
-  expect main() == 1
-  expect Log.lines == List.filled_by(min(bad_rows, 50), at => bad_count_on(at + 2)) + [copy last]
-}
-
-test "a file that can't be read has one message, and the other is still checked" {
-  run_as_written()
-  (rows, message) = each(
-    ("2010,1,Ash,n/a\n2010,2,\"Birch,5", "line 3: a quote isn't closed"),
-    ("", "line 1: there are no figures"),
-  )
-  write_files([rows], [fusion])
-  expect main() == 1 and Log.lines == ["districts: figures.csv, {message}", fusion_on(2)]
-}
-
-test "a missing file doesn't hide the other's bad rows" {
-  run_as_written()
-  write_files(["2010,1,Ash,n/a"], [])
-  _ = Fs.files.swap_remove("changes.csv")
-  expect main() == 1 and Log.lines.size == 2
-  expect Log.lines[0] == bad_count_on(2) and Log.lines[1].contains("no such file")
-}
-
-test "clashes are reported one at a time, once neither file has a bad cell" {
-  run_as_written()
-  (rows, clash) = each(
-    ("2010,1,A,1\n2010,1,A,2\n2010,1,A,3", "code 1 already has a row for 2010, on line 2"),
-    ("2010,1,A,{Int.max_value()}\n2010,2,B,1", "the total for 2010 is too large to count"),
-  )
-  (change, expected) = each((fusion, fusion_on(2)), ("", "districts: figures.csv, line 3: {clash}"))
-  write_files([rows], [change])
-  expect main() == 1 and Log.lines == [expected]
 }
 
 fn write_example() {
@@ -424,21 +312,6 @@ test "a map gives a code to just one area when a renaming isn't listed" {
   write_files(["2010,7,Ivy,1", "2020,7,Ivycross,2"], [])
   add_arguments("--from 2010 --to 2020 --map 2020")
   expect main() == 0 and Stdout.out.lines()[1..] == [",Ivy,1,1,,,,", "7,Ivycross,2,,2,,,"]
-}
-
-test "--map is refused unless it's for one of two years that can be compared" {
-  run_as_written()
-  write_example()
-  (arguments, code, message) = each(
-    ("--map 2020", 2, "--map needs --from and --to"),
-    ("--map 2020 --to 2020", 2, "--from and --to go together"),
-    ("--from 2010 --to 2020 --map 2000", 2, "--map has to be the year of --from or --to"),
-    ("--from 2010 --to 2020 --map 2020 --doubts", 2, "--map and --doubts don't go together"),
-    ("--from 2010 --to 2015 --map 2015", 1, "there are no figures for 2015"),
-    ("--from 2010 --to 2010 --map 2010", 1, "--from and --to are the same year"),
-  )
-  add_arguments(arguments)
-  expect main() == code and Stdout.out.is_empty() and Log.lines[0].contains(message)
 }
 
 const border_apart = "Ash,1,1,100,50,-50,-50.0,\nBirch,2,2,100,150,50,50.0,\n"

@@ -36,6 +36,16 @@ pub fn example_with(text: Str, replacement: Str) -> History {
 pub const example_figures: Str = embed "../example/figures.csv"
 pub const example_changes: Str = embed "../example/changes.csv"
 
+// One district, which is renamed between its two counts.
+pub const ashby_figures = "2010,1,Ashby,1200\n2020,1,Ashvale,1500"
+pub const ashby_change = "2015,rename,1,Ashby,1,Ashvale"
+
+pub const ashby_printout = """
+  area,codes_2010,codes_2020,people_2010,people_2020,change,percent,suspect
+  Ashvale,1,1,1200,1500,300,25.0,
+
+  """
+
 // The change's codes have lost their leading zeros.
 pub fn zeros() -> History { history_of([zeros_figures], [zeros_change]) }
 

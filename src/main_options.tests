@@ -1,6 +1,6 @@
 // How the command line chooses a column and two years, and when it's refused.
-import ./main { example_files, files_of, run_main }
-import ./samples { ashby_change, ashby_figures, ashby_printout }
+import ./main { ashby_files, example_files, files_of, run_main }
+import ./samples { ashby_change, ashby_printout }
 
 test "--column chooses the figures that are compared" {
   rows = ["2010,1,Ashby,400,1200", "2020,1,Ashvale,450,1500"]
@@ -37,7 +37,7 @@ test "years that can't be compared are refused" {
     ("--doubts --to 2020", 2, "--from and --to go together"),
     ("--doubts --from 2010 --to 2015", 1, "there are no figures for 2015"),
   )
-  done = run_main(files_of([ashby_figures], [ashby_change]), options)
+  done = run_main(ashby_files(), options)
   expect done.code == code and done.output.is_empty() and done.messages[0].contains(message)
 }
 

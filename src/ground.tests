@@ -126,7 +126,7 @@ test "areas are the smallest that cover the same ground" (steps: List<Step>) {
   check_areas(model)
 }
 
-test "so they are when many changes share a date, and figures are missing" (
+test "areas are the smallest even when many changes share a date, and figures are missing" (
   first_gaps: List<Gap>,
   years: List<(List<Reform>, List<Gap>)>,
 ) {

@@ -31,7 +31,7 @@ test "a code that two areas share goes to the one with the year's row, even a bl
   expect listed(past, 2020) == [",A,0", "1,Z,1"]
 }
 
-test "it goes to neither if neither has a row" {
+test "a code that two areas share goes to neither if neither has a row" {
   past = history_of(["2000,1,A,5", "2010,2,B,6", "2020,1,Z,99"])
   expect listed(past, 2010) == [",A,0", "2,B,1", ",Z,2"]
 }

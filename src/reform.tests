@@ -36,7 +36,7 @@ test "a district keeps its own ground when it takes in more" {
   expect outcome(["split A B"], "AB") == "split A A, gain B B"
 }
 
-test "that's a merger just if one into it is listed, before or after the split" {
+test "taking in ground is a merger just if one into it is listed, before or after the split" {
   expect outcome(["split A B", "merger C B"], "ABC") == "split A A, merger B B"
   expect outcome(["merger C B", "split A B"], "ABC") == "split A A, merger B B"
   expect outcome(["split A B", "merger C D"], "ABCD") == "split A A, gain B B, merger D D"

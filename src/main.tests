@@ -3,7 +3,7 @@
 import sockets { FakeSignals }
 import system { FakeDisk, FakeEnv, FakeLog, FakeStdin, FakeStdout }
 import unix { FakeTerminal }
-import ./keys { compare, ctrl_c, ctrl_q }
+import ./keys { compare, ctrl_c, ctrl_q, down }
 import ./samples {
   ashby_change, ashby_figures, ashby_printout, changes_file, example_changes, example_figures,
   figures_file,
@@ -79,6 +79,19 @@ test "p prints the comparison once the screen has closed, and q doesn't" {
   key = each("p", "q")
   done = run_main(ashby_files(), typed: ["{compare()}{key}"])
   expect done.code == 0 and done.output.ends_with(ashby_printout) == (key == "p")
+}
+
+test "p prints the areas in the table's order, which picking years again keeps" {
+  typed = "{compare(1)}sy{down}\r\rp"
+  done = run_main(example_files(), typed: [typed], screen: FakeTerminal { columns: 100, rows: 30 })
+  expect done.output.lines().last_items(6).map(row => row.cut(',').0) == [
+    "Hartwell + Newhaven",
+    "Carrow Vale + East Carrow",
+    "Moorside",
+    "Kingsmead",
+    "Dunmere",
+    "Ivy Cross",
+  ]
 }
 
 test "--from and --to print the comparison without a terminal" {

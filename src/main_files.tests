@@ -20,6 +20,23 @@ fn refusal(files: Files, options: Str = "") -> List<Text> {
   done.messages
 }
 
+test "each file can have its own separator, spare spaces and columns, in any order" {
+  files = Files {
+    figures: "Pop\tNAME\tcode\tyear\n 100 \tAsh,  Upper\t 1\t 2010\n110\tAsh, Upper\t1\t2020\n",
+    changes: """
+      new_name;new_code;old_name;old_code;change;date;note
+      Ash, Upper;1;Elm;2;MERGER;2005;by decree
+      """,
+  }
+
+  done = run_main(files, "--from 2010 --to 2020")
+  expect done.code == 0 and done.messages.is_empty()
+  expect done.output.lines() == [
+    "area,codes_2010,codes_2020,pop_2010,pop_2020,change,percent,suspect",
+    `"Ash, Upper",1,1,100,110,10,10.0,`,
+  ]
+}
+
 test "a mistake in a file is reported with the file's name and the line" {
   expect refusal(files_of([ashby_figures, "2030,1,Ashvale,many"], [ashby_change]))[0]
     .starts_with("districts: figures.csv, line 4: \"many\" isn't a count")
@@ -53,6 +70,14 @@ test "each bad row of both files has one message" {
   rows = ["2010,1,Ash,n/a", "20x0,2,Birch,x", "2020,2,Birch,3", "2020,2,Birch,4"]
   expect refusal(files_of(rows, [fusion]))
     == [bad_count_on(2), "districts: figures.csv, line 3: \"20x0\" isn't a year", fusion_on(2)]
+}
+
+test "a gain can't be listed, though a family tree can show one" {
+  rows = ["2015,gain,1,Ash,2,Birch", "2015,gained ground,1,Ash,2,Birch"]
+  expect refusal(files_of([border_figures], rows), "--from 2010 --to 2020") == [
+    `districts: changes.csv, line 2: "gain" isn't merger, split or rename`,
+    `districts: changes.csv, line 3: "gained ground" isn't merger, split or rename`,
+  ]
 }
 
 test "a year under 1000 is a bad cell in either file, alone or in a full date" {

@@ -1,7 +1,8 @@
 // The warning about splits that may have come after the earlier count.
+import unix { FakeTerminal }
 import ./keys { compare }
 import ./main { files_of, run_main }
-import ./samples { border_figures, cedar_figures, late_changes }
+import ./samples { border_figures, cedar_figures, late_changes, late_split }
 
 const border_apart = "Ash,1,1,100,50,-50,-50.0,\nBirch,2,2,100,150,50,50.0,\n"
 const border_together = "Ash + Birch,1|2,1|2,200,200,0,0.0,\n"
@@ -27,6 +28,16 @@ test "splits that may have come after the earlier count bring a warning, and cha
 test "p warns of late splits too" {
   done = run_main(files_of([border_figures], [late_changes]), typed: ["{compare()}p"])
   expect done.code == 0 and done.output.ends_with(border_apart) and done.messages == [late_warning]
+}
+
+test "one late split is warned of in the singular, even from a screen too small to count it" {
+  files = files_of([border_figures], [late_split])
+  warning = "districts: 1 split is dated partway through 2010, starting on line 2 of the changes. "
+    + "Such a split is taken to come before that year's count. "
+    + "Any that came after it should be dated in 2011."
+  expect run_main(files, "--from 2010 --to 2020").messages == [warning]
+  expect run_main(files, typed: ["{compare()}p"], screen: FakeTerminal { rows: 23 }).messages
+    == [warning]
 }
 
 test "--doubts doesn't warn of late splits" {

@@ -83,3 +83,14 @@ test "a map gives a code to just one area when a renaming isn't listed" {
   done = run_main(files, "--from 2010 --to 2020 --map 2020")
   expect done.code == 0 and done.rows().lines() == [",Ivy,1,1,,,,", "7,Ivycross,2,,2,,,"]
 }
+
+test "districts of one area that share a code all keep it on a map, but not in the CSV of areas" {
+  (elm_year, oak_row) = each((2010, "Oak,1,3,,9,,,"), (2000, "Oak,,3,,9,,,"))
+  files = files_of(
+    ["{elm_year},1,Elm,5", "2010,2,Yew,6", "2020,2,Yew,7", "2020,3,Oak,9"],
+    ["2015,merger,1,Elm,3,Oak", "2015,merger,1,Ash,3,Oak"],
+  )
+  expect run_main(files, "--from 2010 --to 2020").rows().lines() == ["Yew,2,2,6,7,1,16.7,", oak_row]
+  expect run_main(files, "--from 2010 --to 2020 --map 2010").rows().lines()
+    == ["2,Yew,1,6,7,1,16.7,", "1,Ash,2,,9,,,", "1,Elm,2,,9,,,"]
+}

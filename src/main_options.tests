@@ -41,6 +41,16 @@ test "years that can't be compared are refused" {
   expect done.code == code and done.output.is_empty() and done.messages[0].contains(message)
 }
 
+test "a year that no file can have just has no figures, unless it's 0 or has five digits" {
+  (from, code, message) = each(
+    (999, 1, "there are no figures for 999"),
+    (0, 2, "--from must be 1 to 9999"),
+    (10000, 2, "--from must be 1 to 9999"),
+  )
+  done = run_main(example_files(), "--from {from} --to 2020")
+  expect done.code == code and done.messages[0].contains(message)
+}
+
 test "--map is refused unless it's for one of two years that can be compared" {
   (options, code, message) = each(
     ("--map 2020", 2, "--map needs --from and --to"),

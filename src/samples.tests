@@ -69,6 +69,8 @@ pub const border_figures = """
 
 pub const moved_border = "2015,split,1,Ash,2,Birch"
 
+pub const late_split = "2010-06-01,split,1,Ash,2,Birch"
+
 // The last two may have come after the count of 2010.
 pub const late_changes = """
   2010-01-01,split,1,Ash,2,Birch

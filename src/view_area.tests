@@ -1,4 +1,5 @@
 import ./keys { compare, down, escape }
+import ./samples { zeros }
 
 test "Enter lists an area's districts, and goes on to their trees" {
   screen = screen_after([compare(1), "\r"])
@@ -13,4 +14,12 @@ test "Enter lists an area's districts, and goes on to their trees" {
 test "an area's districts have each figure under its own year" {
   expect selection_after([compare(1), down.repeat(5), "\r"])
     == "Ivy Cross (109) no changes no figure 2,050"
+}
+
+test "the keys of the table of areas do nothing while an area is open" {
+  var tester = Tester.new(zeros())
+  opened = tester.press([compare(), down, "\r"])
+  expect selection_in(opened).starts_with("Cedar (03)")
+  expect tester.press([each("d", "p", "s", "y")]).text() == opened.text()
+  expect not tester.session.has_quit()
 }

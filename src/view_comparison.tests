@@ -1,6 +1,8 @@
 import ./figures { Count }
 import ./keys { compare, down, end, escape, up }
-import ./samples { border_figures, cedar_figures, example, history_of, late_changes, zeros }
+import ./samples {
+  border_figures, cedar_figures, example, history_of, late_changes, late_split, zeros,
+}
 
 test "picking two years shows each area's totals" {
   screen = screen_after([compare(1)])
@@ -32,6 +34,13 @@ test "s changes the order" {
 
 test "sorting keeps the two years" {
   expect screen_after([compare(), "s"]).contains("2000 to 2010: 8 areas by percent change")
+}
+
+test "picking years again keeps the order" {
+  var tester = Tester.new(example(), (100, 30))
+  expect tester.press([compare(1), "s", "y", down, "\r\r"])
+    .text()
+    .contains("2010 to 2020: 6 areas by percent change")
 }
 
 test "an area that lacks a figure has no change, and there's a warning" {
@@ -90,6 +99,13 @@ test "80 by 24 has room to count the late splits, beside the other warnings" {
   ] {
     expect frame.text().contains(text)
   }
+}
+
+test "a screen under 80 by 24 doesn't count the late splits" {
+  size = each((80, 24), (79, 24), (80, 23))
+  var tester = Tester.new(history_of([border_figures], [late_split]), size)
+  expect tester.press([compare()]).text().contains("1 split in 2010 may have come after the count.")
+    == (size == (80, 24))
 }
 
 test "a narrow table drops the change, so that figures of eight digits are whole" {

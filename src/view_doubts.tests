@@ -34,6 +34,17 @@ test "the common keys work in the doubts, and Esc returns to the area that was s
   expect selection_in(tester.press([escape])).starts_with("Cedar")
 }
 
+test "s, y and d do nothing in the doubts, and Tab leaves them as they were" {
+  var tester = Tester.new(zeros())
+  doubts = tester.press([compare(), down, "\r", escape, "d", down])
+  expect selection_in(doubts) == "Ash 1 2010"
+  expect tester.press([each("s", "y", "d")]).text() == doubts.text()
+  expect tester.press(["\t"]).text().contains("Find a district")
+  expect selection_in(tester.press(["\t"])) == "Ash 1 2010"
+  areas = tester.press([escape])
+  expect areas.text().contains("areas by name") and selection_in(areas).starts_with("Cedar")
+}
+
 test "with no doubts, d isn't named and does nothing" {
   expect not screen_after([compare(1)]).contains("doubt")
   expect screen_after([compare(1), "d"]) == screen_after([compare(1)])

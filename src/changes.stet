@@ -3,16 +3,10 @@
 import time { Date }
 import ./sheet { Label, Row, Year }
 
-// No file has a `gain`. It leads from a district to its next self, when a split gives it ground and
-// no merger does.
-pub table Kind | verb: Str {
-  merger       | "merged"
-  split        | "split"
-  rename       | "renamed"
-  gain         | "gained ground"
-}
+pub type Kind = merger | split | rename
 
-// Only the year of `date` is compared with the figures. The rest puts one year's changes in order.
+// A row of the list. Only the year of `date` is compared with the figures. The rest puts one year's
+// changes in order.
 pub data Change { line: Size, date: Date, kind: Kind, from: Label, to: Label }
   where Year.of(date.year) is not none
 

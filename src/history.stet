@@ -5,8 +5,9 @@
 // then on a district is known by its Id.
 part history_builder
 
-import ./changes { Change, Kind }
+import ./changes { Change }
 import ./figures { Count, Figure, Figures }
+import ./handover { Handover, LinkKind, as_listed, is_warranted, link_kind_of }
 import ./reform
 import ./sheet { Label, LabelKey, Mistake, Year, is_key_of, is_same }
 
@@ -14,7 +15,7 @@ import ./sheet { Label, LabelKey, Mistake, Year, is_key_of, is_same }
 pub type Id = Size
 
 // Some or all of the ground of `from` became part of `to`.
-pub data Link { from: Id, to: Id, year: Year, kind: Kind }
+pub data Link { from: Id, to: Id, year: Year, kind: LinkKind }
 
 // `began` is none if no listed change made the district, and `ended` if none ended it. Ground
 // doesn't appear or vanish, so such a district is taken to be there in the years that have no
@@ -132,7 +133,7 @@ pub spec fn invents_no_figure(districts: [District], rows: [Figure]) -> Bool {
 // Whether the link is the row's change, from its old district to its new one, in its year.
 pub spec fn records(link: Link, row: Change, districts: [District]) -> Bool {
   link.year == row.date.year
-    and link.kind == row.kind
+    and link.kind == link_kind_of(row.kind)
     and districts.get(link.from) is some(from)
     and is_same(from.label, row.from)
     and districts.get(link.to) is some(to)
@@ -204,14 +205,14 @@ pub fn build(take loaded: Figures, take listed: List<Change>) -> History {
     }
 
     invariant every row in listed {
-      if all_years[..at].has(row.date.year) { builder.changes.has(row) }
+      if all_years[..at].has(row.date.year) { builder.handovers.has(as_listed(row)) }
     }
 
-    invariant every row in builder.changes { reform.follows_from(row, listed) }
+    invariant every given in builder.handovers { is_warranted(given, listed) }
 
     if changes_by_year.get(year) is some(rows) {
       builder.add_changes(rows, year) catch e { fail Conflict.in_changes(e) }
-      prove every row in builder.changes { reform.follows_from(row, listed) }
+      prove every given in builder.handovers { is_warranted(given, listed) }
     }
 
     if figures_by_year.get(year) is some(rows) {
@@ -223,8 +224,11 @@ pub fn build(take loaded: Figures, take listed: List<Change>) -> History {
   prove every row in loaded.rows { builder.figures.has(row) }
   prove every row in builder.figures { loaded.rows.has(row) }
   prove every row in listed { all_years.has(row.date.year) }
-  prove every row in listed { builder.changes.has(row) }
-  prove every at, row in builder.changes { records(builder.links[at], row, builder.districts) }
+  prove every row in listed { builder.handovers.has(as_listed(row)) }
+  prove every at, given in builder.handovers {
+    is_made_from(builder.links[at], given, builder.districts)
+  }
+
   years = figures_by_year.keys().sorted()
   prove every year: Year { years.has(year) == figures_by_year.has(year) }
   prove every row in loaded.rows { figures_by_year.has(row.year) }

@@ -2,7 +2,7 @@
 part of history
 
 // `by_label` and `by_code` give the latest district to have each, which may have ended. `figures`
-// has the rows that have been added so far, and `changes` the row that each link was made from.
+// has the rows that have been added so far, and `handovers` the one that each link was made from.
 type Builder {
   districts: List<District> = [],
   links: List<Link> = [],
@@ -10,7 +10,7 @@ type Builder {
   by_code: Map<Text, Id> = Map(),
   has_figures: Bool = false,
   figures: ProofOnly<List<Figure>> = proof_only([]),
-  changes: ProofOnly<List<Change>> = proof_only([]),
+  handovers: ProofOnly<List<Handover>> = proof_only([]),
 }
 
 // What holds even partway through a reform.
@@ -22,8 +22,17 @@ spec fn Builder.is_consistent(self) -> Bool {
     and finds_latest(@by_label, @districts)
     and loses_no_figure(@districts, @figures)
     and invents_no_figure(@districts, @figures)
-    and @changes.size == @links.size
-    and every index, link in @links { records(link, @changes[index], @districts) }
+    and @handovers.size == @links.size
+    and every index, link in @links { is_made_from(link, @handovers[index], @districts) }
+}
+
+spec fn is_made_from(link: Link, given: Handover, districts: [District]) -> Bool {
+  link.year == given.date.year
+    and link.kind == given.kind
+    and districts.get(link.from) is some(from)
+    and is_same(from.label, given.from)
+    and districts.get(link.to) is some(to)
+    and is_same(to.label, given.to)
 }
 
 spec fn finds_latest(by_label: Map<LabelKey, Id>, districts: [District]) -> Bool {
@@ -34,14 +43,15 @@ spec fn finds_latest(by_label: Map<LabelKey, Id>, districts: [District]) -> Bool
 }
 
 spec fn Builder.has_same_rows(self, other: Builder) -> Bool {
-  @figures == other.figures and @changes == other.changes
+  @figures == other.figures and @handovers == other.handovers
 }
 
-// Whether this has the changes that `before` has, and `rows`, and only what follows from those.
+// Whether this has the handovers that `before` has, those of `rows`, and only what `rows` warrant.
 spec fn Builder.adds_changes(self, before: Builder, rows: [Change]) -> Bool {
   @figures == before.figures
-    and (every row in before.changes + rows { @changes.has(row) })
-    and every row in @changes { before.changes.has(row) or reform.follows_from(row, rows) }
+    and (every given in before.handovers { @handovers.has(given) })
+    and (every row in rows { @handovers.has(as_listed(row)) })
+    and every given in @handovers { before.handovers.has(given) or is_warranted(given, rows) }
 }
 
 spec fn Builder.is_sound(self) -> Bool { @is_consistent() and has_no_loose_ends(@districts) }
@@ -113,7 +123,9 @@ fn Builder.add_figures(edit self, rows: [Figure], year: Year) {
   }
 
   claim if succeeds { @is_sound() and @has_reached(year, year) }
-  claim if succeeds { @figures == old @figures + rows and @changes == old @changes }
+  claim if succeeds {
+    @figures == old @figures + rows and @handovers == old @handovers
+  }
 
   for index, row in rows {
     invariant @is_sound() and @has_reached(year, year) and @figures == old @figures + rows[..index]
@@ -129,7 +141,7 @@ fn Builder.add_figure(edit self, figure: Figure) {
   proved require every other in @figures { agree(figure, other) }
   claim if succeeds { @is_sound() and @has_reached(figure.year, figure.year) }
   claim if succeeds {
-    @figures == old @figures + [figure] and @changes == old @changes
+    @figures == old @figures + [figure] and @handovers == old @handovers
   }
 
   id = @find_or_add(figure.district, figure.line)
@@ -150,9 +162,9 @@ fn Builder.add_changes(edit self, rows: [Change], year: Year) {
   by_date = rows.group_by(row => row.date)
   for _, same_date in by_date {
     invariant @is_sound() and @has_reached(year, year - 1) and @figures == old @figures
-    invariant every row in old @changes { @changes.has(row) }
-    invariant every row in rows { _rest.has(row.date) or @changes.has(row) }
-    invariant every row in @changes { (old @changes).has(row) or reform.follows_from(row, rows) }
+    invariant every given in old @handovers { @handovers.has(given) }
+    invariant every row in rows { _rest.has(row.date) or @handovers.has(as_listed(row)) }
+    invariant every given in @handovers { (old @handovers).has(given) or is_warranted(given, rows) }
 
     @apply_reform(same_date, year)
   }
@@ -171,7 +183,7 @@ fn Builder.apply_reform(edit self, listed: [Change], year: Year) {
   spec first_heir = @districts.size
   for index, row in rows {
     invariant @is_consistent() and @has_reached(year, year - 1) and first_heir <= @districts.size
-    invariant @figures == old @figures and @changes == old @changes + rows[..index]
+    invariant @figures == old @figures and @handovers == old @handovers + rows[..index]
     invariant every at, id in sources {
       id < first_heir
         and @districts[id].ended == year
@@ -201,7 +213,7 @@ spec fn Builder.awaits_only(self, sources: [Id]) -> Bool {
 }
 
 // Ends each row's old district, and returns those in the rows' order.
-fn Builder.end_sources(edit self, rows: [Change], year: Year) -> List<Id> {
+fn Builder.end_sources(edit self, rows: [Handover], year: Year) -> List<Id> {
   proved require @is_sound() and @has_reached(year, year - 1)
   claim if succeeds {
     @is_consistent()
@@ -246,7 +258,7 @@ fn Builder.end_sources(edit self, rows: [Change], year: Year) -> List<Id> {
 
 // If the code is still in use, we can't tell whether its holder's ground is part of the new
 // district.
-fn Builder.begin(edit self, row: Change, year: Year) -> Id {
+fn Builder.begin(edit self, row: Handover, year: Year) -> Id {
   proved require @is_consistent() and @has_reached(year, year - 1)
   claim if succeeds {
     @is_consistent()
@@ -265,11 +277,11 @@ fn Builder.begin(edit self, row: Change, year: Year) -> Id {
   @add(row.to, began: year)
 }
 
-fn Builder.add_link(edit self, link: Link, row: ProofOnly<Change>) {
+fn Builder.add_link(edit self, link: Link, row: ProofOnly<Handover>) {
   proved require @is_consistent()
     and links_are_dated(@districts, [link])
-    and records(link, row, @districts)
-  claim @is_consistent() and @changes == old @changes + [row] and @figures == old @figures
+    and is_made_from(link, row, @districts)
+  claim @is_consistent() and @handovers == old @handovers + [row] and @figures == old @figures
   claim @districts.size == (old @districts).size
   claim every id, district in @districts {
     identical(district, District {
@@ -284,7 +296,7 @@ fn Builder.add_link(edit self, link: Link, row: ProofOnly<Change>) {
   }
 
   @links.push(link)
-  @changes = proof_only(@changes + [row])
+  @handovers = proof_only(@handovers + [row])
   @districts[link.from].fates.push(link)
   @districts[link.to].origins.push(link)
 }

@@ -1,7 +1,8 @@
 // A reform is all the changes of one date, which take effect together. This module checks that they
 // make sense as a whole, and adds the rows that lists usually leave unsaid.
-import ./changes { Change, Kind }
-import ./sheet { LabelKey, Mistake, is_same }
+import ./changes { Change }
+import ./handover { Handover, LinkKind, as_listed, is_warranted }
+import ./sheet { LabelKey, Mistake }
 
 // How many rows lead out of and into each district, and which pairs of districts have a row.
 type Tally {
@@ -10,7 +11,7 @@ type Tally {
   pairs: Set<(LabelKey, LabelKey)> = Set(),
 }
 
-fn Tally.of(rows: [Change]) -> Tally {
+fn Tally.of(rows: [Handover]) -> Tally {
   var tally = Tally {}
   for row in rows {
     (from, to) = (row.from.key(), row.to.key())
@@ -22,39 +23,26 @@ fn Tally.of(rows: [Change]) -> Tally {
   tally
 }
 
-fn mistake(row: Change, message: Str) -> Mistake { Mistake { line: row.line, message } }
-
-// Whether a merger into the row's new district is listed on its date.
-spec fn has_merger_into(row: Change, listed: [Change]) -> Bool {
-  any other in listed {
-    other.kind is :merger and other.date == row.date and is_same(other.to, row.to)
-  }
-}
-
-// Whether `row` is listed, or only says that a district which takes part in one lives on. Either
-// way, it makes up no merger.
-pub spec fn follows_from(row: Change, listed: [Change]) -> Bool {
-  (row.kind is not :merger or has_merger_into(row, listed)) and any other in listed {
-    row == other
-      or (row.date == other.date
-        and row.from == row.to
-        and (row.to == other.from or row.to == other.to))
-  }
-}
+fn mistake(row: Handover, message: Str) -> Mistake { Mistake { line: row.line, message } }
 
 // Returns the rows, and a row to itself for each district that takes part and lives on. So every
 // old district in the result ends, and every new one begins. `exists` says whether a district is
 // known to be there just before the reform, and `follows_count` whether any figures come before it.
-pub fn complete(rows: [Change], exists: fn(LabelKey) -> Bool, follows_count: Bool) -> List<Change> {
+pub fn complete(
+  listed_rows: [Change],
+  exists: fn(LabelKey) -> Bool,
+  follows_count: Bool,
+) -> List<Handover> {
   // No row is lost, and none is added that would tie two districts together or make up a merger.
   claim if succeeds {
-    every row in rows { result.has(row) }
+    every row in listed_rows { result.has(as_listed(row)) }
   }
 
   claim if succeeds {
-    every row in result { follows_from(row, rows) }
+    every row in result { is_warranted(row, listed_rows) }
   }
 
+  rows = listed_rows.map(row => Handover.of(row))
   listed = Tally.of(rows)
   var completed = copy rows, continued = Set<LabelKey>()
 
@@ -63,7 +51,7 @@ pub fn complete(rows: [Change], exists: fn(LabelKey) -> Bool, follows_count: Boo
     from = row.from.key()
     if row.kind is :split and listed.outgoing[from] == 1 and from != row.to.key() {
       continued.add(from)
-      completed.push(Change { ..row, to: row.from })
+      completed.push(Handover { ..row, to: row.from })
     }
   }
 
@@ -75,8 +63,8 @@ pub fn complete(rows: [Change], exists: fn(LabelKey) -> Bool, follows_count: Boo
     if row.kind is :rename or listed.outgoing.has(to) { continue }
     was_there = exists(to) or (row.kind is :merger and listed.incoming[to] == 1)
     if was_there and continued.add(to) {
-      kind: Kind = if merged_into.has((row.date, to)) { :merger } else { :gain }
-      completed.push(Change { ..row, kind, from: row.to })
+      kind: LinkKind = if merged_into.has((row.date, to)) { :merger } else { :gain }
+      completed.push(Handover { ..row, kind, from: row.to })
     }
   }
 
@@ -95,7 +83,7 @@ pub fn complete(rows: [Change], exists: fn(LabelKey) -> Bool, follows_count: Boo
 }
 
 // Returns the districts that the rows rename in a ring, so that each takes a namesake's code.
-fn swapping_namesakes(rows: [Change]) -> Set<LabelKey> {
+fn swapping_namesakes(rows: [Handover]) -> Set<LabelKey> {
   var next = Map<LabelKey, LabelKey>()
   for row in rows {
     (from, to) = (row.from.key(), row.to.key())
@@ -112,7 +100,7 @@ fn swapping_namesakes(rows: [Change]) -> Set<LabelKey> {
   Set.of(next.keys())
 }
 
-fn check(row: Change, tally: Tally, exists: fn(LabelKey) -> Bool) {
+fn check(row: Handover, tally: Tally, exists: fn(LabelKey) -> Bool) {
   (from, to) = (row.from.key(), row.to.key())
   is_alone = tally.outgoing[from] == 1 and tally.incoming[to] == 1
   if row.kind is :rename and not is_alone {

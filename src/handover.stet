@@ -27,6 +27,11 @@ pub fn Handover.of(row: Change) -> Handover {
   Handover { line: row.line, date: row.date, kind, from: row.from, to: row.to }
 }
 
+// The district takes part in `row`, and lives on.
+pub fn Handover.to_itself(district: Label, kind: LinkKind, row: Change) -> Handover {
+  Handover { line: row.line, date: row.date, kind, from: district, to: district }
+}
+
 pub spec fn link_kind_of(kind: Kind) -> LinkKind {
   match kind {
     :merger => :merger

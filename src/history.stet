@@ -6,12 +6,14 @@
 part history_builder
 
 import ./changes { Change }
+import ./early_swap { EarlySwap }
 import ./figures { Count, Figure, Figures }
 import ./handover { Handover, LinkKind, as_listed, is_warranted, link_kind_of }
 import ./reform
 import ./sheet { Label, LabelKey, Mistake, Year, is_key_of, is_same }
 
-// A position in `History.districts`.
+// A position in `History.districts`. Districts get theirs as the builder meets them, and areas with
+// the same name are listed in that order.
 pub type Id = Size
 
 // Some or all of the ground of `from` became part of `to`.
@@ -188,8 +190,12 @@ pub fn build(take loaded: Figures, take listed: List<Change>) -> History {
 
   figures_by_year = loaded.rows.group_by(row => row.year)
   changes_by_year = by_year(listed)
+  years = figures_by_year.keys().sorted()
 
-  var builder = Builder {}
+  var builder = Builder {
+    first_counted: years.first() else panic("a file with no figures is refused"),
+  }
+
   all_years = Set.of(figures_by_year.keys() + changes_by_year.keys()).keys().sorted()
 
   // No year comes twice, so a year's changes find no figure from that year or a later one.
@@ -229,7 +235,6 @@ pub fn build(take loaded: Figures, take listed: List<Change>) -> History {
     is_made_from(builder.links[at], given, builder.districts)
   }
 
-  years = figures_by_year.keys().sorted()
   prove every year: Year { years.has(year) == figures_by_year.has(year) }
   prove every row in loaded.rows { figures_by_year.has(row.year) }
   History {

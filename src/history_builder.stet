@@ -1,14 +1,15 @@
 // Goes through the files in order of time, and makes the districts and links.
 part of history
 
-// `by_label` and `by_code` give the latest district to have each, which may have ended. `figures`
-// has the rows that have been added so far, and `handovers` the one that each link was made from.
+// `first_counted` is the first year of figures. `by_label` and `by_code` give the latest district
+// to have each, which may have ended. `figures` has the rows that have been added so far, and
+// `handovers` the one that each link was made from.
 type Builder {
+  first_counted: Year,
   districts: List<District> = [],
   links: List<Link> = [],
   by_label: Map<LabelKey, Id> = Map(),
   by_code: Map<Text, Id> = Map(),
-  has_figures: Bool = false,
   figures: ProofOnly<List<Figure>> = proof_only([]),
   handovers: ProofOnly<List<Handover>> = proof_only([]),
 }
@@ -69,6 +70,8 @@ spec fn Builder.has_reached(self, changed: Int, counted: Int) -> Bool {
 fn Builder.living(self, id: Id?) -> Id? {
   if id is some(known) and @districts[known].ended is none { known } else { none }
 }
+
+fn Builder.has_living(self, key: LabelKey) -> Bool { @living(@by_label.get(key)) is not none }
 
 fn Builder.add(edit self, label: Label, began: Year?) -> Id {
   proved require @is_consistent()
@@ -132,8 +135,6 @@ fn Builder.add_figures(edit self, rows: [Figure], year: Year) {
 
     @add_figure(row)
   }
-
-  @has_figures = true
 }
 
 fn Builder.add_figure(edit self, figure: Figure) {
@@ -170,6 +171,21 @@ fn Builder.add_changes(edit self, rows: [Change], year: Year) {
   }
 }
 
+// Returns a reform's handovers in the order in which their districts get Ids. That's the order of
+// the rows, except that the namesakes of an early swap go by code.
+fn Builder.checked_handovers(self, listed: [Change], year: Year) -> List<Handover> {
+  claim if succeeds {
+    (every row in listed { result.has(as_listed(row)) })
+      and every given in result { is_warranted(given, listed) }
+  }
+
+  var handovers = reform.complete(listed, key => @has_living(key))
+  swap = EarlySwap.among(listed, year, @first_counted, key => @has_living(key))
+  reform.check(handovers, key => @has_living(key), swap)
+  swap.put_in_order(edit handovers)
+  handovers
+}
+
 // All the old districts end before any new one begins, so that codes can be swapped or passed on.
 fn Builder.apply_reform(edit self, listed: [Change], year: Year) {
   proved require @is_sound() and @has_reached(year, year - 1)
@@ -177,7 +193,7 @@ fn Builder.apply_reform(edit self, listed: [Change], year: Year) {
   claim if succeeds { @is_sound() and @has_reached(year, year - 1) }
   claim if succeeds { @adds_changes(old self, listed) }
 
-  rows = reform.complete(listed, key => @living(@by_label.get(key)) is not none, @has_figures)
+  rows = @checked_handovers(listed, year)
   sources = @end_sources(rows, year)
   var begun = Map<LabelKey, Id>()
   spec first_heir = @districts.size

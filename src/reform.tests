@@ -9,7 +9,10 @@ fn outcome(rows: [Str], existing: Str = "") -> Text {
   }
 
   listed = changes.parse(text)
-  completed = complete(listed, key => existing.contains(key.code), follows_count: true) catch e {
+  completed = complete(listed, key => existing.contains(key.code))
+  swap =
+    EarlySwap.among(listed, 2015, first_counted: 2010, exists: key => existing.contains(key.code))
+  check(completed, key => existing.contains(key.code), swap) catch e {
     return "{e.line}: {e.message}"
   }
 

@@ -42,8 +42,9 @@ pub fn Report.of(past: History, period: Period, order: Order = :name) -> Report 
     result.is_suspect[at] == doubts.is_suspect(area, result.doubts, past, period)
   }
 
+  // Ties go by name, and then by the Id of each area's first district.
   var compared = comparison.compare(past, period)
-  compared = compared.sorted_by(area => text_search.fold(area.name))
+  compared = compared.sorted_by(area => (text_search.fold(area.name), area.members[0]))
   compared.sort_by(area => (area.totals() is none, rank(area, order)))
   proof comparison.any_order_counts_each_once(
     compared,

@@ -70,14 +70,8 @@ pub fn Browser.step_back(edit self, past: History) {
   if @trail.pop() is some(id) { self = Browser.of(past, id, @trail) }
 }
 
-// Two years that are being compared. While the selected area is open, `member` is the position of
-// the selected district in it. While the doubts are open instead, `doubt` is the selected one's.
-pub data Comparer {
-  report: Frozen<Report>,
-  selected: Size = 0,
-  member: Size? = none,
-  doubt: Size? = none,
-}
+// Two years that are being compared. `selected` is a position in the report's areas.
+pub data Comparer { report: Frozen<Report>, selected: Size = 0 }
 
 pub fn Comparer.of(past: History, period: Period, order: Order) -> Comparer {
   Comparer { report: Frozen.of(Report.of(past, period, order)) }
@@ -92,39 +86,78 @@ pub fn Comparer.sort_next_way(edit self, past: History) {
 // The dialog for choosing two years. `selected` is a position in the history's years.
 pub data YearPicker { selected: Size = 0, first: Year? = none }
 
-// While the user is browsing, the search is shown unless a family tree is open.
+// The first two are for browsing, and the others for comparing. `member` is a position among the
+// selected area's districts, and `doubt` one among the report's doubts.
+pub type Screen =
+  | search
+  | tree(Browser)
+  | areas(Comparer)
+  | members(Comparer, member: Size)
+  | doubts(Comparer, doubt: Size)
+
+fn Screen.comparer(self) -> read Comparer? {
+  match self {
+    :search | :tree(_) => none
+    :areas(comparer) | :members(comparer, _) | :doubts(comparer, _) => comparer
+  }
+}
+
+fn Screen.is_comparing(self) -> Bool { @comparer() is not none }
+
+// What's to be printed once the screen has closed.
+pub type Printing = areas(Frozen<Report>) | doubts(Frozen<Report>)
+
+// What a key can ask for, beyond the screen that it's pressed on.
+pub type Action = show(Screen) | start_search | switch_sides | pick_years | print(Printing)
+
+// Browsing and comparing are two sides, and each keeps its place. `screen` is showing, and `behind`
+// is the other side's, once two years have been picked. The search is kept while a tree is open.
 pub data App {
   search: Search,
-  browser: Browser? = none,
-  comparer: Comparer? = none,
-  is_comparing: Bool = false,
+  screen: Screen = :search,
+  behind: Screen? = none,
   picker: YearPicker? = none,
-  prints_on_exit: Bool = false,
+  printing: Printing? = none,
 }
 
 pub fn App.new(atlas: Atlas) -> App { App { search: Search.of(atlas, "") } }
 
-pub fn App.open_tree(edit self, past: History, subject: Id) {
-  (@browser, @is_comparing) = (Browser.of(past, subject), false)
+pub fn App.act(edit self, take action: Action, atlas: Atlas) {
+  match take action {
+    :show(screen) => @show(screen)
+    :start_search => {
+      @search = Search.of(atlas, "")
+      @show(:search)
+    }
+    :switch_sides => @switch_sides()
+    :pick_years => @picker = YearPicker {}
+    :print(printing) => @printing = printing
+  }
 }
 
-pub fn App.start_search(edit self, atlas: Atlas) {
-  (@search, @browser, @is_comparing) = (Search.of(atlas, ""), none, false)
+fn App.show(edit self, take screen: Screen) {
+  changes_side = screen.is_comparing() != @screen.is_comparing()
+  left = replace(edit @screen, screen)
+  if changes_side { @behind = left }
 }
 
-// Shows the comparison, at the area of the district whose tree is open, or at its doubts if it
-// was left there. If no years have been chosen yet, it asks for them.
-pub fn App.show_comparison(edit self) {
-  edit comparer = @comparer else {
+// If no years have been picked yet, it asks for them.
+fn App.switch_sides(edit self) {
+  other = @behind.take() else {
     @picker = YearPicker {}
     return
   }
 
-  @is_comparing = true
-  if comparer.doubt is not none { return }
-  browser = @browser else return
+  @show(other)
+  @follow_tree()
+}
+
+// Coming from a tree, the comparison goes to its district's area, unless it was left at the doubts.
+fn App.follow_tree(edit self) {
+  some(:tree(browser)) = @behind else return
+  :areas(comparer) | :members(comparer, _) = @screen else return
   row = comparer.report.areas.find_where(area => area.members.has(browser.choice())) else return
-  if row != comparer.selected { (comparer.selected, comparer.member) = (row, none) }
+  if row != comparer.selected { @screen = :areas(Comparer { ..comparer, selected: row }) }
 }
 
 // Takes the selected year as the first or the second. Choosing the first again takes it back.
@@ -142,7 +175,7 @@ pub fn App.pick_year(edit self, past: History) {
     return
   }
 
-  @comparer = Comparer.of(past, period, @comparer?.report.order else :name)
   @picker = none
-  @show_comparison()
+  @show(:areas(Comparer.of(past, period, @screen.comparer()?.report.order else :name)))
+  @follow_tree()
 }

@@ -160,13 +160,10 @@ fn period_in(past: History, from: AskedYear, to: AskedYear) -> Period {
 fn browse(atlas: Atlas) -> u8 {
   var state = App.new(atlas)
   if run_on_screen(edit state, atlas) is :interrupted { return 130 }  // as a shell reports Ctrl-C
-  if state.prints_on_exit {
-    comparer = state.comparer else panic("only a comparison can be printed")
-    if comparer.doubt is none {
-      print_report(atlas.past, comparer.report)
-    } else {
-      print_doubts(atlas.past, comparer.report.doubts)
-    }
+  match state.printing {
+    some(:areas(report)) => print_report(atlas.past, report)
+    some(:doubts(report)) => print_doubts(atlas.past, report.doubts)
+    none => {}
   }
 
   0

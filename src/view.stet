@@ -1,12 +1,13 @@
 // What the screen shows, and what each key does.
 //
 // This runs again after every key, so the state is changed only inside a handler, such as
-// `if ui.is_pressed(…)`.
-part view_area, view_comparison, view_doubts, view_room, view_search, view_tree
+// `if ui.is_pressed(…)`. Each screen edits just its own part of the state, and returns an Action
+// for anything more.
+part view_comparison, view_doubts, view_members, view_room, view_search, view_tree
 
 import extra/term_ui as ui
 import extra/tui { Run, Style }
-import ./app { App, Atlas, Browser, Comparer, Search, YearPicker }
+import ./app { Action, App, Atlas, Browser, Comparer, Printing, Search, YearPicker }
 import ./comparison { Area, Side, Totals }
 import ./details { Details }
 import ./doubts { Doubt }
@@ -26,20 +27,19 @@ pub fn show(edit state: App, atlas: Atlas) {
 
 fn show_in(edit state: App, atlas: Atlas, room: Room) {
   if not room.is_short() { ui.label(" Districts Through the Years", style: strong) }
-  if state.is_comparing {
-    comparison_screen(edit state, atlas, room)
-  } else if state.browser is not none {
-    tree_screen(edit state, atlas, room)
-  } else {
-    search_screen(edit state, atlas, room)
+  past = atlas.past
+  asked = match edit state.screen {
+    :search => search_screen(edit state.search, atlas, room)
+    :tree(browser) => tree_screen(edit browser, past, room)
+    :areas(comparer) => areas_screen(edit comparer, past, room)
+    :members(comparer, member) => members_screen(comparer, edit member, past, room)
+    :doubts(comparer, doubt) => doubts_screen(comparer, edit doubt, past, room)
   }
 
-  if ui.is_pressed(:tab) {
-    if state.is_comparing { state.is_comparing = false } else { state.show_comparison() }
-  }
-
+  if asked is some(action) { state.act(action, atlas) }
+  if ui.is_pressed(:tab) { state.act(:switch_sides, atlas) }
   if ui.is_pressed(:char('q'), mods: :ctrl) { ui.quit() }
-  year_dialog(edit state, atlas.past, room)
+  year_dialog(edit state, past, room)
 }
 
 // The last row, which lists each key and what it does.
@@ -62,14 +62,14 @@ fn named_separator(name: Str, room: Room) {
 }
 
 // The keys of every screen that has no text to type in.
-fn common_keys(edit state: App, atlas: Atlas) {
-  if ui.is_pressed(:char('/')) { state.start_search(atlas) }
+fn common_keys() -> Action? {
   if ui.is_pressed(:char('q')) { ui.quit() }
+  if ui.is_pressed(:char('/')) { :start_search } else { none }
 }
 
-fn print_key(edit state: App) {
-  if ui.is_pressed(:char('p')) {
-    state.prints_on_exit = true
-    ui.quit()
-  }
+fn quit_and_print(take printing: Printing) -> Action {
+  ui.quit()
+  :print(printing)
 }
+
+fn open_tree(past: History, subject: Id) -> Action { :show(:tree(Browser.of(past, subject))) }

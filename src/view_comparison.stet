@@ -28,23 +28,19 @@ fn year_list(edit picker: YearPicker, years: [Year], room: Room) {
   })
 }
 
-fn comparison_screen(edit state: App, atlas: Atlas, room: Room) {
-  edit comparer = state.comparer else panic("two years have been chosen")
-  past = atlas.past
-  if comparer.member is not none { return area_screen(edit state, atlas, room) }
-  if comparer.doubt is not none { return doubts_screen(edit state, atlas, room) }
+fn areas_screen(edit comparer: Comparer, past: History, room: Room) -> Action? {
   area_table(edit comparer, past, room)
   if not room.is_short() { area_summary(past, comparer.report, comparer.area()) }
   has_doubts = not comparer.report.doubts.is_empty()
   comparison_help(has_doubts)
 
-  if ui.is_pressed(:enter) { comparer.member = 0 }
+  if ui.is_pressed(:enter) { return :show(:members(comparer, 0)) }
   if ui.is_pressed(:char('s')) { comparer.sort_next_way(past) }
-  if ui.is_pressed(:char('y')) { state.picker = YearPicker {} }
-  if ui.is_pressed(:escape) { state.is_comparing = false }
-  if has_doubts and ui.is_pressed(:char('d')) { comparer.doubt = 0 }
-  print_key(edit state)
-  common_keys(edit state, atlas)
+  if ui.is_pressed(:char('y')) { return :pick_years }
+  if ui.is_pressed(:escape) { return :switch_sides }
+  if has_doubts and ui.is_pressed(:char('d')) { return :show(:doubts(comparer, 0)) }
+  if ui.is_pressed(:char('p')) { return quit_and_print(:areas(comparer.report)) }
+  common_keys()
 }
 
 // With `d`, `p` is described more briefly, so that the keys still take one row of 80 or two of 40.

@@ -7,10 +7,7 @@ const doubt_columns = [
   ui.TableColumn { title: "Year", width: :fixed(4) },
 ]
 
-fn doubts_screen(edit state: App, atlas: Atlas, room: Room) {
-  edit comparer = state.comparer else panic("two years have been chosen")
-  edit selected = comparer.doubt else panic("the doubts are open")
-  past = atlas.past
+fn doubts_screen(comparer: Comparer, edit selected: Size, past: History, room: Room) -> Action? {
   report = comparer.report
   title =
     "{report.doubts.size.with_noun("doubt")}, {report.period.earlier} to {report.period.later}"
@@ -42,11 +39,10 @@ fn doubts_screen(edit state: App, atlas: Atlas, room: Room) {
     ("Tab", "browse"),
     ("q", "quit"),
   ])
-  chosen = report.doubts[selected].district
-  if ui.is_pressed(:escape) { comparer.doubt = none }
-  if ui.is_pressed(:enter) { state.open_tree(past, chosen) }
-  print_key(edit state)
-  common_keys(edit state, atlas)
+  if ui.is_pressed(:escape) { return :show(:areas(comparer)) }
+  if ui.is_pressed(:enter) { return open_tree(past, report.doubts[selected].district) }
+  if ui.is_pressed(:char('p')) { return quit_and_print(:doubts(report)) }
+  common_keys()
 }
 
 // This always takes four rows, so that the list doesn't jump as the selection moves.

@@ -48,72 +48,74 @@ data Listing {
 
 fn Tester.listing(self, frame: tui.Frame) -> Listing {
   past = @atlas.past
-  if @state.picker is some(picker) {
-    question = picker.first.map(year => "Compare {year} with:") else "Pick the first year:"
-    return Listing {
-      count: past.years.size,
-      choice: "{past.years[picker.selected]}",
-      lines: frame.text()
-        .lines()
-        .filter(line => line.contains("│    19") or line.contains("✓ 19"))
-        .map(line => copy line),
-      kept: [question, "↑↓ choose Enter pick Esc cancel"],
-    }
+  if @state.picker is some(picker) { return years_listing(past, picker, frame) }
+  match @state.screen {
+    :search => search_listing(past, @state.search, frame)
+    :tree(browser) => tree_listing(past, browser, frame)
+    :areas(comparer) => areas_listing(past, comparer, frame)
+    :members(comparer, member) => members_listing(past, comparer.area(), member, frame)
+    :doubts(comparer, doubt) => doubts_listing(past, comparer.report, doubt, frame)
   }
+}
 
-  if @state.is_comparing and @state.comparer is some(comparer) {
-    return comparison_listing(past, comparer, frame)
-  }
-
-  if @state.browser is some(browser) {
-    label = past.districts[browser.choice()].label
-    var kept: List<Text> = ["← older → newer Enter step to Bksp back / find Tab compare q quit"]
-    if past.districts.count(other => other.label.code == label.code) > 1 {
-      kept.push("is also used for an unrelated")
-    }
-
-    return Listing {
-      count: browser.tree.rows.size,
-      choice: label.name,
-      lines: list_lines(frame, 0),
-      kept,
-    }
-  }
-
+fn years_listing(past: History, picker: YearPicker, frame: tui.Frame) -> Listing {
+  question = picker.first.map(year => "Compare {year} with:") else "Pick the first year:"
   Listing {
-    count: @state.search.matches.size,
-    choice: past.districts[@state.search.matches[@state.search.selected]].label.name,
+    count: past.years.size,
+    choice: "{past.years[picker.selected]}",
+    lines: frame.text()
+      .lines()
+      .filter(line => line.contains("│    19") or line.contains("✓ 19"))
+      .map(line => copy line),
+    kept: [question, "↑↓ choose Enter pick Esc cancel"],
+  }
+}
+
+fn search_listing(past: History, search: Search, frame: tui.Frame) -> Listing {
+  Listing {
+    count: search.matches.size,
+    choice: past.districts[search.matches[search.selected]].label.name,
     lines: list_lines(frame, 3),
     kept: ["↑↓ choose Enter family tree Esc clear Tab compare years Ctrl-Q quit"],
   }
 }
 
-fn comparison_listing(past: History, comparer: Comparer, frame: tui.Frame) -> Listing {
+fn tree_listing(past: History, browser: Browser, frame: tui.Frame) -> Listing {
+  label = past.districts[browser.choice()].label
+  var kept: List<Text> = ["← older → newer Enter step to Bksp back / find Tab compare q quit"]
+  if past.districts.count(other => other.label.code == label.code) > 1 {
+    kept.push("is also used for an unrelated")
+  }
+
+  Listing { count: browser.tree.rows.size, choice: label.name, lines: list_lines(frame, 0), kept }
+}
+
+fn members_listing(past: History, area: Area, member: Size, frame: tui.Frame) -> Listing {
+  total = "Total: {wording.count(area.before.total)} → {wording.count(area.after.total)}"
+  Listing {
+    count: area.members.size,
+    choice: past.districts[area.members[member]].label.name,
+    lines: list_lines(frame, 1),
+    kept: [total, "Enter family tree Esc all areas / find Tab browse q quit"],
+  }
+}
+
+fn doubts_listing(past: History, report: Report, selected: Size, frame: tui.Frame) -> Listing {
+  doubt = report.doubts[selected]
+  Listing {
+    count: report.doubts.size,
+    choice: past.districts[doubt.district].label.name,
+    lines: list_lines(frame, 1),
+    kept: [
+      "has no {doubt.year} row. See line {doubt.place.line} of the figures.",
+      doubt.first_lookalike.map(row => ") on line {row.line}") else "It has no lookalikes.",
+      "Enter family tree Esc all areas p print CSV / find Tab browse q quit",
+    ],
+  }
+}
+
+fn areas_listing(past: History, comparer: Comparer, frame: tui.Frame) -> Listing {
   (area, report, lines) = (comparer.area(), comparer.report, list_lines(frame, 1))
-  if comparer.member is some(member) {
-    total = "Total: {wording.count(area.before.total)} → {wording.count(area.after.total)}"
-    return Listing {
-      count: area.members.size,
-      choice: past.districts[area.members[member]].label.name,
-      lines,
-      kept: [total, "Enter family tree Esc all areas / find Tab browse q quit"],
-    }
-  }
-
-  if comparer.doubt is some(selected) {
-    doubt = report.doubts[selected]
-    return Listing {
-      count: report.doubts.size,
-      choice: past.districts[doubt.district].label.name,
-      lines,
-      kept: [
-        "has no {doubt.year} row. See line {doubt.place.line} of the figures.",
-        doubt.first_lookalike.map(row => ") on line {row.line}") else "It has no lookalikes.",
-        "Enter family tree Esc all areas p print CSV / find Tab browse q quit",
-      ],
-    }
-  }
-
   var kept: List<Text> = ["Enter districts y years s sort p CSV d doubts / find Tab browse q quit"]
   if frame.rows >= 24 and report.suspect_count() > 0 { kept.push("1 area is suspect") }
   gap = if frame.rows < 24 { "aren't compared." } else { "lack a figure, and aren't compared." }
@@ -146,7 +148,7 @@ fn Tester.check_screen(edit self) {
   expect selection.contains(name)
     or is_cut and (screen.contains("─ {name}") or screen.contains("╯ ╭ {name}"))
 
-  if @state.browser is some(browser) and not @state.is_comparing and @state.picker is none {
+  if @state.screen is :tree(browser) and @state.picker is none {
     if @atlas.past.districts[browser.choice()].ended == 1901 {
       expect screen.contains("It wasn't there in any year that has figures.")
     } else {
@@ -163,21 +165,21 @@ table Move  | keys: Str {
   last      | end
 }
 
-type Action = move(Move) | resize(Columns, Rows)
-type Actions = List<Action> where it.size <= 4
+type Event = move(Move) | resize(Columns, Rows)
+type Events = List<Event> where it.size <= 4
 
 // These go to the matches, a tree, each of the two years, the areas, an area's districts, the
 // areas again, the doubts, a doubt's tree and the doubts again.
 const tour: List<Text> = ["d", "\r", "\t", "\r", "\r", "{home}\r", escape, "d", "\r", "\t"]
 
-fn check_tour(crowd: Crowd, size: (Int, Int), actions: [Action]) {
+fn check_tour(crowd: Crowd, size: (Int, Int), events: [Event]) {
   var tester = Tester.new(crowd.history(), size)
   tester.check_screen()
   for keys in tour {
     tester.session.send_keys(keys)
     tester.check_screen()
-    for action in actions {
-      match action {
+    for event in events {
+      match event {
         :move(move) => tester.session.send_keys(move.keys)
         :resize(columns, rows) => tester.session.resize((columns, rows))
       }
@@ -190,9 +192,9 @@ fn check_tour(crowd: Crowd, size: (Int, Int), actions: [Action]) {
 test "from 40 by 12 up, every screen shows its selected row and all that has to stay" (
   crowd: Crowd,
   size: (Columns, Rows),
-  actions: Actions,
+  events: Events,
 ) {
-  check_tour(crowd, size, actions)
+  check_tour(crowd, size, events)
 }
 
 // The width of the figures decides how much of a name is left, and random counts skip most widths.
@@ -214,7 +216,7 @@ test "the most crowded screens fit at every height" {
   }
 
   (columns, rows) = (each(40, 80), each(12..25))
-  shrinking: List<Action> = [:resize(80, 30), :move(:last), :resize(columns, rows), :move(:first)]
+  shrinking: List<Event> = [:resize(80, 30), :move(:last), :resize(columns, rows), :move(:first)]
   check_tour(crowd, (columns, rows), shrinking)
 }
 

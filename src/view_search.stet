@@ -7,19 +7,19 @@ const match_columns = [
   ui.TableColumn { title: "Years", width: :fixed(12) },
 ]
 
-fn search_screen(edit state: App, atlas: Atlas, room: Room) {
+fn search_screen(edit search: Search, atlas: Atlas, room: Room) -> Action? {
+  var is_entered = false
   ui.panel("Find a district", height: :fill, padding: (1, 0), () => {
-    var query = copy state.search.query
+    var query = copy search.query
     is_entered =
       ui.text_input("query", edit query, placeholder: "Type any name, old or new, or a code")
     if not query.is_empty() and ui.is_pressed(:escape) { query.clear() }
-    if query != state.search.query { state.search = Search.of(atlas, query) }
+    if query != search.query { search = Search.of(atlas, query) }
     ui.separator()
-    match_list(edit state.search, atlas)
-    if is_entered and state.search.choice() is some(id) { state.open_tree(atlas.past, id) }
+    match_list(edit search, atlas)
   })
 
-  if not state.search.query.is_empty() and state.search.choice() is some(id) {
+  if not search.query.is_empty() and search.choice() is some(id) {
     tree_preview(atlas.past, id, room.preview_rows())
   }
 
@@ -30,6 +30,7 @@ fn search_screen(edit state: App, atlas: Atlas, room: Room) {
     ("Tab", "compare years"),
     ("Ctrl-Q", "quit"),
   ])
+  if is_entered and search.choice() is some(id) { open_tree(atlas.past, id) } else { none }
 }
 
 fn match_list(edit search: Search, atlas: Atlas) {

@@ -1,9 +1,7 @@
 // The screen that shows a district's family tree.
 part of view
 
-fn tree_screen(edit state: App, atlas: Atlas, room: Room) {
-  edit browser = state.browser else panic("a tree is open")
-  past = atlas.past
+fn tree_screen(edit browser: Browser, past: History, room: Room) -> Action? {
   title = "Family tree of {past.districts[browser.tree.subject()].label.title()}"
   ui.panel(title, padding: (1, 0), () => {
     // Each tree has a list of its own, so that it doesn't start at the last one's scroll position.
@@ -30,8 +28,8 @@ fn tree_screen(edit state: App, atlas: Atlas, room: Room) {
   if ui.is_pressed(:left) { browser.step(past, :back) }
   if ui.is_pressed(:right) { browser.step(past, :forward) }
   if ui.is_pressed(:backspace) { browser.step_back(past) }
-  if ui.is_pressed(:escape) { state.browser = none }
-  common_keys(edit state, atlas)
+  if ui.is_pressed(:escape) { return :show(:search) }
+  common_keys()
 }
 
 // Shows the rows around the district, while its name is being typed.

@@ -1,11 +1,8 @@
 // The screen that lists one area's districts, including those that came and went between the years.
 part of view
 
-fn area_screen(edit state: App, atlas: Atlas, room: Room) {
-  edit comparer = state.comparer else panic("two years have been chosen")
-  edit selected = comparer.member else panic("an area is open")
-  past = atlas.past
-  area = comparer.report.areas[comparer.selected]
+fn members_screen(comparer: Comparer, edit selected: Size, past: History, room: Room) -> Action? {
+  area = comparer.area()
   years = [comparer.report.period.earlier, comparer.report.period.later]
   columns = [
     ui.TableColumn { title: "District" },
@@ -39,10 +36,9 @@ fn area_screen(edit state: App, atlas: Atlas, room: Room) {
     ("Tab", "browse"),
     ("q", "quit"),
   ])
-  chosen = area.members[selected]
-  if ui.is_pressed(:escape) { comparer.member = none }
-  if ui.is_pressed(:enter) { state.open_tree(past, chosen) }
-  common_keys(edit state, atlas)
+  if ui.is_pressed(:escape) { return :show(:areas(comparer)) }
+  if ui.is_pressed(:enter) { return open_tree(past, area.members[selected]) }
+  common_keys()
 }
 
 fn figure_cell(district: District, year: Year) {

@@ -126,18 +126,8 @@ fn print_report(past: History, printed: Report, map_year: Year? = none) {
 
   io.write_stdout(text) catch e { fail Failure { message: "can't print the comparison: {e}" } }
 
-  if printed.incomplete_count > 0 {
-    Log.line("districts: {system.unquoted_line(wording.gap_warning(printed.incomplete_count))}")
-  }
-
-  if not printed.doubts.is_empty() {
-    warning = wording.doubt_warning(printed.doubts.size, printed.suspect_count())
-    Log.line("districts: {system.unquoted_line(warning)}")
-  }
-
-  if printed.late_lines.min() is some(first_line) {
-    warning = wording.late_warning(printed.late_lines.size, first_line, printed.period.earlier)
-    Log.line("districts: {system.unquoted_line(warning)}")
+  for warning in printed.warnings() {
+    Log.line("districts: {system.unquoted_line(wording.full_warning(warning))}")
   }
 }
 

@@ -5,6 +5,7 @@ import ./changes { Change }
 import ./comparison { Area, Totals }
 import ./doubts { Doubt }
 import ./history { History }
+import ./sheet { Year }
 
 pub table Order | title: Str       | next: Order {
   name          | "name"           | :percent
@@ -13,9 +14,9 @@ pub table Order | title: Str       | next: Order {
 }
 
 // `overall` covers all the areas but the `incomplete_count` that lack a figure, and `is_suspect`
-// has an entry for each area. `late_lines` are the lines of the splits that may have come after the
-// earlier count, though they're taken to come before it. Only this module can make or change a
-// Report, so whatever shows one can rely on the claims.
+// has an entry for each area. `late_lines` are the lines, in order, of the splits that may have
+// come after the earlier count, though they're taken to come before it. Only this module can make
+// or change a Report, so whatever shows one can rely on the claims.
 pub type Report {
   pub readonly period: Period,
   pub readonly order: Order,
@@ -73,6 +74,28 @@ fn is_late(row: Change, period: Period) -> Bool {
 }
 
 pub fn Report.suspect_count(self) -> Size { @is_suspect.count(each => each) }
+
+// A reason to be careful with a comparison's numbers. An area is incomplete if it lacks a figure.
+pub type Warning =
+  | incomplete(area_count: Size)
+  | doubts(doubt_count: Size, suspect_count: Size)
+  | late_splits(split_count: Size, first_line: Size, year: Year)
+
+// In the order in which they're shown and printed.
+pub fn Report.warnings(self) -> List<Warning> {
+  claim every count: Size {
+    result.has(:incomplete(count)) == (count == @incomplete_count and count > 0)
+  }
+
+  var warnings = List<Warning>()
+  if @incomplete_count > 0 { warnings.push(:incomplete(@incomplete_count)) }
+  if not @doubts.is_empty() { warnings.push(:doubts(@doubts.size, @suspect_count())) }
+  if @late_lines.first() is some(first_line) {
+    warnings.push(:late_splits(@late_lines.size, first_line, @period.earlier))
+  }
+
+  warnings
+}
 
 // The largest growth comes first, and an area that has no such number comes last.
 fn rank(area: Area, order: Order) -> i128 {

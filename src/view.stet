@@ -13,13 +13,13 @@ import ./details { Details }
 import ./doubts { Doubt }
 import ./family
 import ./history { District, History, Id }
-import ./report { Report }
+import ./report { Report, Warning }
 import ./sheet { Label, Year }
 import ./wording
 
 const muted = Style { dim: true }
 const strong = Style { bold: true }
-const warning = Style { color: :yellow }
+const caution = Style { color: :yellow }
 
 pub fn show(edit state: App, atlas: Atlas) {
   ui.with_size((columns, rows) => show_in(edit state, atlas, Room { columns, rows }))

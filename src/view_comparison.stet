@@ -96,17 +96,8 @@ fn area_table(edit comparer: Comparer, past: History, room: Room) {
       },
     )
     if room.is_short() { named_separator(comparer.area().name, room) } else { ui.separator() }
-    overall_totals(report, room)
-    if room.fits_whole_warning() and report.suspect_count() > 0 {
-      ui.label(wording.suspect_warning(report.suspect_count()), style: warning)
-    }
-
-    if room.fits_whole_warning() and not room.is_narrow() and not report.late_lines.is_empty() {
-      ui.label(
-        wording.brief_late_warning(report.late_lines.size, report.period.earlier),
-        style: warning,
-      )
-    }
+    overall_totals(report)
+    for warning in report.warnings() { warning_text(warning, room) }
   })
 }
 
@@ -122,7 +113,7 @@ fn area_cell(area: Area, is_suspect: Bool, column: AreaColumn) {
   }
 
   style = if totals is none or column is :mark {
-    warning
+    caution
   } else if column is :change | :percent {
     trend_style(totals)
   } else {
@@ -140,19 +131,21 @@ fn trend_style(totals: Totals?) -> Style {
   }
 }
 
-fn overall_totals(report: Report, room: Room) {
+fn overall_totals(report: Report) {
+  if report.incomplete_count == report.areas.size { return }
   overall = report.overall
-  if report.incomplete_count < report.areas.size {
-    percent = wording.percent(overall).map(number => ", {number}%") else ""
-    counts = "{overall.before.with_commas()} → {overall.after.with_commas()}"
-    ui.text("Total: {counts} ({wording.change(overall)}{percent})", style: strong)
-  }
+  percent = wording.percent(overall).map(number => ", {number}%") else ""
+  counts = "{overall.before.with_commas()} → {overall.after.with_commas()}"
+  ui.text("Total: {counts} ({wording.change(overall)}{percent})", style: strong)
+}
 
-  if report.incomplete_count == 0 { return }
-  if room.fits_whole_warning() {
-    ui.text(wording.gap_warning(report.incomplete_count), style: warning)
-  } else {
-    ui.label(wording.brief_gap_warning(report.incomplete_count), style: warning)
+fn warning_text(warning: Warning, room: Room) {
+  match room.form_of(warning) {
+    :full => ui.text(wording.full_warning(warning), style: caution)
+    :one_line => if wording.one_line_warning(warning) is some(line) {
+      ui.label(line, style: caution)
+    }
+    :hidden => {}
   }
 }
 

@@ -69,6 +69,12 @@ test "a suspect area is marked and counted, and stays in the total" {
   expect not screen_after([compare(1)]).contains("suspect")
 }
 
+test "doubts that make no area suspect are shown only by their key" {
+  var tester = Tester.new(history_of([border_figures, "2020,3,Cedar,5"]))
+  screen = tester.press([compare()]).text()
+  expect screen.contains("d doubts") and not screen.contains("suspect")
+}
+
 test "the mark follows its area in every order, however wide the figures are" (
   size: (Columns, Rows),
   count: Count,

@@ -46,7 +46,7 @@ fn figure_cell(district: District, year: Year) {
   count = district.counts.get(year)
   ui.label(
     wording.count(count),
-    style: if count is none { warning } else { Style {} },
+    style: if count is none { caution } else { Style {} },
     align: :right,
   )
 }

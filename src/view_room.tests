@@ -118,8 +118,13 @@ fn areas_listing(past: History, comparer: Comparer, frame: tui.Frame) -> Listing
   (area, report, lines) = (comparer.area(), comparer.report, list_lines(frame, 1))
   var kept: List<Text> = ["Enter districts y years s sort p CSV d doubts / find Tab browse q quit"]
   if frame.rows >= 24 and report.suspect_count() > 0 { kept.push("1 area is suspect") }
-  gap = if frame.rows < 24 { "aren't compared." } else { "lack a figure, and aren't compared." }
-  kept.push("{report.incomplete_count} areas {gap}")
+  incomplete = if frame.rows < 24 {
+    "aren't compared."
+  } else {
+    "lack a figure, and aren't compared."
+  }
+
+  kept.push("{report.incomplete_count} areas {incomplete}")
   if report.incomplete_count < report.areas.size {
     kept.push("Total: {report.overall.before.with_commas()} → {report.overall.after.with_commas()}")
   }

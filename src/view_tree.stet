@@ -72,7 +72,7 @@ fn district_details(edit browser: Browser, past: History, room: Room) {
   }
 
   ui.panel(title, height: height, padding: (1, 0), () => {
-    for line in shown.note { ui.label(line, style: warning) }
+    for line in shown.note { ui.label(line, style: caution) }
     for line in shown.figure_lines(page) { ui.label(line) }
   })
 

@@ -1,8 +1,8 @@
-// How districts and numbers are put into words.
+// How districts, numbers and warnings are put into words.
 import ./comparison { Totals }
 import ./figures { Count }
 import ./history { District }
-import ./sheet { Year }
+import ./report { Warning }
 
 pub fn lifespan(district: District) -> Text {
   match (district.began, district.ended) {
@@ -29,36 +29,41 @@ pub fn percent(totals: Totals) -> Text? {
   "{sign(totals.change())}{tenths / 10}.{tenths % 10}"
 }
 
-// A missing figure may be the only sign of a missing change, which could affect other areas too.
-pub fn gap_warning(area_count: Size) -> Text {
-  subject =
-    area_count.with_noun("area lacks a figure, and isn't", "areas lack a figure, and aren't")
-  "{subject} compared. If that's because a change isn't listed, other areas may be wrong too."
+pub fn full_warning(warning: Warning) -> Text {
+  match warning {
+    // A missing figure may be the only sign of a missing change, which could affect other areas
+    // too.
+    :incomplete(count) => {
+      subject = count.with_noun("area lacks a figure, and isn't", "areas lack a figure, and aren't")
+      "{subject} compared. If that's because a change isn't listed, other areas may be wrong too."
+    }
+    :doubts(doubt_count, suspect_count) => {
+      counts = "{doubt_count.with_noun("doubt")} and {suspect_count.with_noun("suspect area")}"
+      "the comparison has {counts}. To list the doubts, use --doubts with --from and --to."
+    }
+    :late_splits(count, first_line, year) => {
+      subject = count.with_noun("split is", "splits are")
+      "{subject} dated partway through {year}, starting on line {first_line} of the changes. "
+        + "Such a split is taken to come before that year's count. "
+        + "Any that came after it should be dated in {year + 1}."
+    }
+  }
 }
 
-// This is for one line. The count comes first, since a narrow screen cuts off the rest.
-pub fn brief_gap_warning(area_count: Size) -> Text {
-  subject = area_count.with_noun("area isn't", "areas aren't")
-  "{subject} compared. If a change isn't listed, others may be wrong."
-}
-
-pub fn suspect_warning(area_count: Size) -> Text {
-  subject = area_count.with_noun("area is", "areas are")
-  "{subject} suspect (?), and may count a row meant for another district."
-}
-
-pub fn doubt_warning(doubt_count: Size, suspect_count: Size) -> Text {
-  counts = "{doubt_count.with_noun("doubt")} and {suspect_count.with_noun("suspect area")}"
-  "the comparison has {counts}. To list the doubts, use --doubts with --from and --to."
-}
-
-pub fn late_warning(split_count: Size, first_line: Size, year: Year) -> Text {
-  subject = split_count.with_noun("split is", "splits are")
-  "{subject} dated partway through {year}, starting on line {first_line} of the changes. "
-    + "Such a split is taken to come before that year's count. "
-    + "Any that came after it should be dated in {year + 1}."
-}
-
-pub fn brief_late_warning(split_count: Size, year: Year) -> Text {
-  "{split_count.with_noun("split")} in {year} may have come after the count."
+// The count comes first, since a narrow screen cuts off the rest. Doubts that make no area suspect
+// get no line, since the screen names the key that lists them.
+pub fn one_line_warning(warning: Warning) -> Text? {
+  match warning {
+    :incomplete(count) => {
+      subject = count.with_noun("area isn't", "areas aren't")
+      "{subject} compared. If a change isn't listed, others may be wrong."
+    }
+    :doubts(_, 0) => none
+    :doubts(_, suspect_count) => {
+      subject = suspect_count.with_noun("area is", "areas are")
+      "{subject} suspect (?), and may count a row meant for another district."
+    }
+    :late_splits(count, _, year) =>
+      "{count.with_noun("split")} in {year} may have come after the count."
+  }
 }

@@ -1,6 +1,7 @@
 // Lists one year's districts with their areas, for a map that joins its shapes to rows by code.
 import ./history { History, Id, is_there }
 import ./report { Report }
+import ./shared_codes
 import ./sheet { Year }
 
 // `area` is a position in `Report.areas`. `code` is blank if it can't be given to that area.
@@ -49,7 +50,7 @@ pub fn rows(past: History, compared: Report, year: Year) -> List<MapRow> {
   }
 
   placed = place_districts(past, compared, year)
-  owners = code_owners(past, placed, year)
+  owners = shared_codes.owning_areas(past, placed, year)
   coded = placed.map(row => {
     MapRow { ..row, code: if owners[row.code] == row.area { row.code } else { "" } }
   })
@@ -90,43 +91,4 @@ fn place_districts(past: History, compared: Report, year: Year) -> List<MapRow> 
   }
 
   placed
-}
-
-// Returns the one area that may show each code. If the list leaves out a change, districts in
-// several areas can seem to have one code, and a map would join its shape to them all. The code
-// then goes to the area that has a row of figures for it in the year, or else to none.
-fn code_owners(past: History, placed: [MapRow], year: Year) -> Map<Text, Size?> {
-  claim every row in placed { result.has(row.code) }
-  claim loses_only_shared(result, placed)
-
-  var owners = Map<Text, Size?>()
-  for at, row in placed {
-    invariant every done in placed[..at] { owners.has(done.code) }
-    invariant every code, _ in owners {
-      any done in placed[..at] { done.code == code }
-    }
-
-    invariant loses_only_shared(owners, placed)
-
-    edit owner = owners.get_or_insert(row.code, row.area)
-    if owner != row.area { owner = none }
-  }
-
-  for row in placed {
-    invariant every each in placed { owners.has(each.code) }
-    invariant loses_only_shared(owners, placed)
-
-    if past.districts[row.district].listed_in.has(year) { owners[row.code] = row.area }
-  }
-
-  owners
-}
-
-// Whether a row's code is denied to its area only if a row in another area has that code too.
-spec fn loses_only_shared(owners: Map<Text, Size?>, placed: [MapRow]) -> Bool {
-  every row in placed {
-    if owners.get(row.code) is some(owner) and owner != row.area {
-      any other in placed { other.code == row.code and other.area != row.area }
-    }
-  }
 }

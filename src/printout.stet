@@ -6,7 +6,8 @@ import ./doubts { Doubt }
 import ./history { History, Id }
 import ./mapping
 import ./report { Report }
-import ./sheet { Code, Year, code_separator }
+import ./shared_codes
+import ./sheet { Year, code_separator }
 import ./wording
 
 pub fn to_csv(past: History, printed: Report) -> Text {
@@ -14,9 +15,14 @@ pub fn to_csv(past: History, printed: Report) -> Text {
   var writer = csv.Writer.for_programs(',', line_ending: :lf)
   writer.write_row(["area", "codes_{earlier}", "codes_{later}"] + number_headings(past, printed))
 
-  (earlier_map, later_map) = (codes_in(past, earlier), codes_in(past, later))
+  earlier_owners = shared_codes.owning_districts(past, earlier)
+  later_owners = shared_codes.owning_districts(past, later)
   for at, area in printed.areas {
-    start: List<Text> = [area.name, codes(earlier_map, area.before), codes(later_map, area.after)]
+    start: List<Text> = [
+      area.name,
+      codes(past, area.before, earlier_owners),
+      codes(past, area.after, later_owners),
+    ]
     writer.write_row(start + number_cells(printed, at))
   }
 
@@ -62,28 +68,10 @@ fn number_cells(printed: Report, at: Size) -> List<Text> {
   ]
 }
 
-// Returns the code of each district on the year's map. If the list leaves out a change, several
-// districts with one code can seem to be there at once. The code then goes only to the one that has
-// a row for the year, or else a map would draw that one in several areas.
-fn codes_in(past: History, year: Year) -> Map<Id, Code> {
-  var claimants = Map<Text, Int>()
-  for district in past.districts {
-    if district.exists_in(year) { claimants.increment(district.label.code) }
-  }
-
-  var on_map = Map<Id, Code>()
-  for id, district in past.districts {
-    code = district.label.code
-    if district.exists_in(year) and (district.listed_in.has(year) or claimants[code] == 1) {
-      on_map[id] = code
-    }
-  }
-
-  on_map
-}
-
-fn codes(on_map: Map<Id, Code>, side: Side) -> Text {
-  side.districts.filter_map(id => copy on_map.get(id)).sorted().join(code_separator)
+// The side's codes, without any that its districts don't own.
+fn codes(past: History, side: Side, owners: Map<Text, Id?>) -> Text {
+  owned = side.districts.filter(id => owners[past.districts[id].label.code] == id)
+  owned.map(id => past.districts[id].label.code[..]).sorted().join(code_separator)
 }
 
 // What's unknown is left blank, so that it can't be taken for zero.

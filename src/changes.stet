@@ -1,7 +1,7 @@
 // Reads the list of changes. Each row says that ground passed from an old district to a new one, so
 // a merger or a split takes several rows.
 import time { Date }
-import ./sheet { Label, Row, Year }
+import ./sheet { BadYear, Label, Row, Year }
 
 pub type Kind = merger | split | rename
 
@@ -26,15 +26,23 @@ pub fn parse(text: Str) -> List<Change> {
   })
 }
 
-// A year by itself stands for its first day.
 fn parse_date(row: Row, column: Size) -> Date {
   cell = row.cells[column]
-  date = if sheet.parse_year(cell) is some(year) { Date.of(year, 1, 1) } else { Date.parse(cell) }
-  if date is some(valid) and Year.of(valid.year) is not none { return valid }
+  date_in(cell) catch bad {
+    fail row.mistake("\"{cell}\" isn't a year, or a date such as 2015-04-01{bad.advice}")
+  }
+}
 
-  // The padding finds the year of a date such as 15-04-01.
-  advice = sheet.year_advice(cell.parse_digits(10) else Date.parse(cell.pad_start(10, '0'))?.year)
-  fail row.mistake("\"{cell}\" isn't a year, or a date such as 2015-04-01{advice}")
+// A year by itself stands for its first day.
+fn date_in(cell: Str) -> Date {
+  if cell.parse_digits(10) is some(number) {
+    return Date.of(sheet.year_of(number), 1, 1) else panic("every year has a first day")
+  }
+
+  // With the padding, a date such as 15-04-01 is refused for its year, and not for its form.
+  date = Date.parse(cell.pad_start(10, '0')) else fail BadYear.unreadable
+  _ = sheet.year_of(date.year)
+  date
 }
 
 fn parse_kind(row: Row, column: Size) -> Kind {

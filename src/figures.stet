@@ -1,6 +1,6 @@
 // Reads the file of figures, which has a row for each district in each year.
 import text_search
-import ./sheet { Label, Mistake, Row, Sheet, Year }
+import ./sheet { BadYear, Label, Mistake, Row, Sheet, Year }
 
 // A count, such as of people. Unlike a rate or an average, it can be added up.
 pub type Count = Int where it >= 0
@@ -29,9 +29,7 @@ pub fn parse(text: Str, heading: Str? = none) -> Unchecked {
   }
 
   rows = source.parse_rows(row => {
-    cell = row.cells[year_column]
-    year = sheet.parse_year(cell)
-      else fail row.mistake("\"{cell}\" isn't a year{sheet.year_advice(cell.parse_digits(10))}")
+    year = parse_year(row, year_column)
     district = row.label(code_column, name_column)
     Figure { line: row.line, year, district, count: parse_count(row, count_column) }
   })
@@ -48,22 +46,37 @@ pub fn Unchecked.check(take self) -> Figures {
 }
 
 fn find_count_column(source: Sheet, heading: Str?) -> Size {
-  others = source.headings.filter(each => not each.is_empty() and not label_headings.has(each))
-
-  // The heading itself comes before any that only match it without regard to case.
-  if heading is some(given) and others.has(sheet.tidy_heading(given)) {
-    return source.column(sheet.tidy_heading(given))
+  offered = source.headings.filter(each => not each.is_empty() and not label_headings.has(each))
+  if offered.is_empty() {
+    fail Mistake { line: 1, message: "there's no column of figures beside year, code and name" }
   }
 
-  candidates = others.filter(each => text_search.equals_no_case(each, heading else each))
-  if candidates is [only] { return source.column(only) }
-  message = if others.is_empty() {
-    "there's no column of figures beside year, code and name"
+  candidates = if heading is some(given) { best_matches(given, offered) } else { copy offered }
+  [only] = candidates[..] else fail Mistake {
+    line: 1,
+    message: "choose the column of figures with --column, from: {offered.join(", ")}",
+  }
+
+  source.column(only)
+}
+
+// Two headings can differ only in case, as il and İl do, so an exact match beats any other.
+fn best_matches(given: Str, headings: [Text]) -> List<Text> {
+  exact = headings.filter(each => each == sheet.tidy_heading(given))
+  if exact.is_empty() {
+    headings.filter(each => text_search.equals_no_case(each, given))
   } else {
-    "choose the column of figures with --column, from: {others.join(", ")}"
+    exact
   }
+}
 
-  fail Mistake { line: 1, message }
+fn parse_year(row: Row, column: Size) -> Year {
+  cell = row.cells[column]
+  year_in(cell) catch bad { fail row.mistake("\"{cell}\" isn't a year{bad.advice}") }
+}
+
+fn year_in(cell: Str) -> Year {
+  sheet.year_of(cell.parse_digits(10) else fail BadYear.unreadable)
 }
 
 // Separators are refused, since 1,234 and 1.234 mean different things in different countries.

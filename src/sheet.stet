@@ -5,7 +5,15 @@ import text_search
 import unicode
 
 // A smaller number is a slip, such as 15 for 2015, and would put its row before all the others.
-pub type Year = Int where 1000 <= it <= 9999
+const earliest_year = 1000
+
+pub type Year = Int where earliest_year <= it <= 9999
+
+// Why a cell has no year. `advice` ends the message about it.
+pub table BadYear | advice: Str {
+  unreadable      | ""
+  too_early       | ": use a four-digit year, from {earliest_year} on"
+}
 
 // Something that's wrong on a line of an input file.
 pub data Mistake { line: Size, message: Text }
@@ -110,9 +118,7 @@ pub fn Row.label(self, code_column: Size, name_column: Size) -> Label {
   Label { code, name }
 }
 
-pub fn parse_year(text: Str) -> Year? { Year.of(try text.parse_digits(10)) }
-
-// Ends the message about a bad cell. `year` is the number that it has for one, if any.
-pub fn year_advice(year: Int?) -> Str {
-  if year is some(number) and number < 1000 { ": use a four-digit year, from 1000 on" } else { "" }
+pub fn year_of(number: Int) -> Year {
+  if number < earliest_year { fail BadYear.too_early }
+  Year.of(number) else fail BadYear.unreadable
 }

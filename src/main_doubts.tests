@@ -1,9 +1,12 @@
 // What main prints when figures are missing: the warnings, the suspect areas and the doubts.
 import ./keys { compare, down, escape }
-import ./main { Outcome, example_files, files_of, run_main }
+import ./main { Files, Outcome, example_files, files_of, run_main }
 import ./samples { ashby_change, ashby_figures, ashby_printout, zeros_change, zeros_figures }
 
 const doubts_heading = "year,code,name,file,line,lookalikes,like_code,like_name,like_line"
+
+const readme_figures: Str = embed "../example/doubts/figures.csv"
+const readme_changes: Str = embed "../example/doubts/changes.csv"
 
 const zeros_doubts = """
   {doubts_heading}
@@ -50,6 +53,11 @@ test "--doubts prints the doubts in place of the areas, with no warnings" {
   options = each("--doubts --from 2010 --to 2020", "--from 2020 --to 2010 --doubts")
   expect run_main(files_of([zeros_figures], [zeros_change]), options)
     == Outcome { code: 0, output: zeros_doubts, messages: [] }
+}
+
+test "README.md's example of doubts prints what it shows" {
+  files = Files { figures: readme_figures, changes: readme_changes }
+  expect run_main(files, "--from 2010 --to 2020 --doubts").output == zeros_doubts
 }
 
 test "--doubts prints only the heading if there are none" {

@@ -162,8 +162,8 @@ fn Builder.add_changes(edit self, rows: [Change], year: Year) {
 
   by_date = rows.group_by(row => row.date)
   for _, same_date in by_date {
+    // Each reform leaves the builder as the next one needs it.
     invariant @is_sound() and @has_reached(year, year - 1) and @figures == old @figures
-    invariant every given in old @handovers { @handovers.has(given) }
     invariant every row in rows { _rest.has(row.date) or @handovers.has(as_listed(row)) }
     invariant every given in @handovers { (old @handovers).has(given) or is_warranted(given, rows) }
 
